@@ -1,0 +1,67 @@
+// Receives datagrams, works out who sent each one, and replies.
+import codec
+import net
+import shared_state
+import tasks
+import server/auth
+import server/auth_throttle
+import server/config
+import ./protocol { Refusal }
+import ./sessions { Logins }
+
+data Datagram { sender: net.Peer, bytes: List<u8> }
+
+// Gives each datagram a task of its own. Returns true if it was canceled, and false if the socket
+// failed.
+pub fn serve(socket: net.Socket, roster: config.Tokens) -> Bool {
+  tasks.workers<Datagram>(
+    limits: tasks.request_limits,
+    () => next_datagram(socket),
+    datagram => handle(socket, roster, datagram),
+  )
+  tasks.is_canceled()
+}
+
+fn next_datagram(socket: net.Socket) -> tasks.Next<Datagram> {
+  var bytes = List<u8>()
+  match Udp.receive(socket, edit bytes, protocol.max_request_size) {
+    :ok(_, sender) => :ok(Datagram { sender, bytes })
+    :refused | :timed_out => :not_yet
+    :closed | :canceled | :malformed => :done
+  }
+}
+
+fn handle(socket: net.Socket, roster: config.Tokens, datagram: Datagram) {
+  if not protocol.is_request(datagram.bytes) { return }
+  reply = answer(roster, datagram) catch reason {
+    // The sender may be forged, so a refusal is never longer than its request.
+    refusal = protocol.refusal(reason)
+    if refusal.size > datagram.bytes.size { return }
+    refusal
+  }
+
+  // A reply that can't be sent is one more lost datagram.
+  _ = Udp.reply(socket, datagram.sender, reply)
+}
+
+fn answer(roster: config.Tokens, datagram: Datagram) -> Text fails Refusal {
+  match protocol.parse(datagram.bytes) else fail :syntax {
+    :log_in(token) => {
+      student = owner_of_token(roster, token, datagram.sender)
+      new_key = codec.hex(Random.bytes(16))
+      protocol.welcome(
+        shared_state.change(Logins, (all, _) => all.log_in(student, datagram.sender, new_key))
+      )
+    }
+  }
+}
+
+fn owner_of_token(roster: config.Tokens, token: Str, sender: net.Peer) -> Text fails Refusal {
+  endpoint = sender.endpoint() else panic("a UDP sender has an address")
+  source = auth_throttle.from_forwarded(endpoint.address).unless_long_token_text(token)
+  match auth_throttle.attempt(source, () => auth.verify_token_text(token, roster)?.subject) {
+    :valid(student) => student
+    :invalid => fail :bad_token
+    :try_later => fail :slow_down
+  }
+}

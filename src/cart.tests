@@ -1,0 +1,33 @@
+// Holds a push until the look-ahead refuses it, and then brakes to a stop.
+fn ram(edit cart: Cart, push: Push) {
+  while cart.after_push(push) is some(next) { cart = next }
+  while cart.velocity != 0 { _ = cart.brake() }
+}
+
+test "a push of 1 m/s² covers half a meter in a second" {
+  var cart = new()
+  for _ in 0..1000 / tick_ms { cart = cart.after_push(1000) else panic("there's room") }
+  expect cart.position / units_per_mm == 505
+}
+
+test "a cart that's driven at an end stops within 10 cm of it" {
+  push = each(100, 3000, max_push) * each(1, -1)
+  var cart = new()
+  ram(edit cart, push)
+  expect rail_end - 100 * units_per_mm < cart.position * push.sign() <= rail_end
+}
+
+test "the whole rail at full power stays on the rail" {
+  var cart = new()
+  ram(edit cart, -1)
+  expect cart.position < -rail_end + units_per_mm
+  ram(edit cart, max_push)
+  expect cart.position <= rail_end
+}
+
+test "a cart at the very end may stay or leave, but not go on" {
+  cart = Cart { position: rail_end, velocity: 0 }
+  expect cart.after_push(1) is none
+  expect cart.after_push(0) == cart
+  expect cart.after_push(-max_push) is not none
+}

@@ -1,0 +1,114 @@
+// One attempt at balancing: a rig that follows the clock, and the trace of what it does.
+must only panic explicitly
+
+import ./cart
+import ./pole { Angle }
+import ./rig { Command, Rig, Verdict }
+import ./trace { Sample, Trace, run_ticks, ticks_per_sample }
+
+pub type Ending = time_up | stopped | shutdown
+
+// The rig is held still until the first command, so a lost or slow start costs nothing.
+pub type Phase = waiting | running(since: MonotonicTime) | ended(Ending)
+
+pub type Run {
+  pub readonly rig: Rig,
+  pub readonly trace: Trace,
+  pub readonly phase: Phase = :waiting,
+}
+  // Whenever the guardian is driving, the trace has an intervention to show for it.
+  claim if @rig.is_guardian_driving { not @trace.interventions.is_empty() }
+  claim @trace.elapsed < run_ticks or @phase is :ended(_)
+
+pub spec fn takeovers(before: Rig, after: Rig) -> Int {
+  if after.is_guardian_driving and not before.is_guardian_driving { 1 } else { 0 }
+}
+
+pub fn new(tilt: Angle) -> Run { Run { rig: rig.new(tilt), trace: trace.new() } }
+
+// Simulates every whole tick up to `now`. Nobody can see a rig between requests, so doing this when
+// one arrives gives the same result as ticking all along.
+pub fn Run.catch_up(edit self, now: MonotonicTime) {
+  claim @rig.newest == old @rig.newest
+  claim if old @phase is :ended(_) { identical(self, old self) }
+
+  :running(since) = @phase else return
+  ticks_due = (now - since).ms() / cart.tick_ms
+  while @phase is not :ended(_) and @trace.elapsed < ticks_due { @tick() }
+}
+
+fn Run.tick(edit self) {
+  require @phase is not :ended(_)
+
+  // A tick under the guardian goes to an intervention, and adds nothing to the score or the effort.
+  // Any other tick scores exactly if the pole is balanced.
+  claim @trace.elapsed == old @trace.elapsed + 1
+  claim if @rig.is_guardian_driving {
+    @trace.guardian_ticks() == old @trace.guardian_ticks() + 1
+      and @trace.balanced == old @trace.balanced
+      and @trace.effort == old @trace.effort
+  } else {
+    @trace.guardian_ticks() == old @trace.guardian_ticks()
+      and @trace.balanced == old @trace.balanced + if @rig.pole.is_balanced() { 1 } else { 0 }
+      and @trace.effort == old @trace.effort + @rig.newest.push.abs()
+  }
+
+  // A takeover is always recorded.
+  claim @trace.interventions.size == old @trace.interventions.size + takeovers(old @rig, @rig)
+
+  was_guardian_driving = @rig.is_guardian_driving
+  push = @rig.tick()
+  if @rig.is_guardian_driving {
+    if not was_guardian_driving { @trace.begin_intervention(@rig.newest) }
+    @trace.add_guardian_tick()
+  } else {
+    @trace.add_student_tick(push, @rig.pole.is_balanced())
+  }
+
+  if @trace.elapsed % ticks_per_sample == 0 {
+    @trace.add_sample(Sample {
+      reading: @rig.read(),
+      push: i16(push),
+      is_guardian_driving: @rig.is_guardian_driving,
+    })
+  }
+
+  if @trace.elapsed == run_ticks { @phase = :ended(:time_up) }
+}
+
+// Offers a command to the rig, which the caller has caught up to `now`.
+pub fn Run.accept(edit self, command: Command, now: MonotonicTime) -> Verdict {
+  require @phase is not :ended(_)
+
+  // An old or repeated command changes nothing, and doesn't even start the clock.
+  claim (result is :stale) == (command.sequence <= old @rig.newest.sequence)
+  claim if result is :stale { identical(self, old self) } else { @rig.newest == command }
+
+  // A command that would leave too little room is reported, both in the verdict and in the trace.
+  claim (result is :braking)
+    == (result is not :stale and not cart.leaves_room(old @rig.cart, command.push))
+  claim if result is :braking {
+    @rig.is_guardian_driving and @trace.interventions.last() is some(last) and last.replaced > 0
+  }
+
+  claim @trace.interventions.size == old @trace.interventions.size + takeovers(old @rig, @rig)
+  claim @trace.balanced == old @trace.balanced
+
+  was_guardian_driving = @rig.is_guardian_driving
+  verdict = @rig.accept(command)
+  if verdict is :braking {
+    if not was_guardian_driving { @trace.begin_intervention(command) }
+    @trace.add_replaced_command()
+  }
+
+  if verdict is not :stale and @phase is :waiting { @phase = :running(now) }
+  verdict
+}
+
+// Ends the run at `now`, unless it has ended already.
+pub fn Run.end(edit self, ending: Ending, now: MonotonicTime) {
+  claim @phase is :ended(_)
+
+  @catch_up(now)
+  if @phase is not :ended(_) { @phase = :ended(ending) }
+}

@@ -1,0 +1,85 @@
+import ./trace { Intervention }
+
+fn Run.drive(edit self, sequence: rig.Sequence, push: cart.Push, now: MonotonicTime) -> Verdict {
+  @catch_up(now)
+  @accept(Command { sequence, push }, now)
+}
+
+test "the clock starts at the first command, and stops a minute later" {
+  start = Clock.monotonic()
+  var run = new(40)
+  run.catch_up(start + 1h)
+  expect run.trace.elapsed == 0
+
+  expect run.drive(1, 0, start + 1h) is :applied
+  run.catch_up(start + 1h + 59_999ms)
+  expect run.trace.elapsed == 5999 and run.phase is :running(_)
+  run.end(:stopped, start + 24h * 365)
+  expect run.trace.elapsed == 6000 and run.phase == :ended(:time_up)
+  expect run.trace.samples.size == 1200
+}
+
+test "a controller that sees only the coarse readings can balance for the whole run" {
+  start = Clock.monotonic()
+  var run = new(each(50, -20)), before = run.rig.read(), speed = 0, spin = 0
+  for step in 0..3000 {
+    run.catch_up(start + 20ms * step)
+    seen = run.rig.read()
+    speed = (speed + 50 * (Int(seen.position) - before.position)) / 2
+    spin = (spin + 50 * (Int(seen.angle) - before.angle)) / 2
+    before = seen
+    push = 26 * Int(seen.angle) + 8 * spin + Int(seen.position) + 2 * speed
+    _ = run.drive(step + 1, push, start + 20ms * step)
+  }
+
+  run.catch_up(start + 1m)
+  expect run.trace.balanced == 6000 and run.trace.interventions.is_empty()
+}
+
+// A push of 392 mm/s² holds this pole's lean steady, so it's still balanced when the guardian takes
+// over, and for a few ticks after that.
+test "the guardian's time doesn't score, even while the pole is still balanced" {
+  start = Clock.monotonic()
+  var run = new(40)
+  _ = run.drive(1, 392, start)
+  while not run.rig.is_guardian_driving { run.tick() }
+  takeover = run.trace.elapsed - 1
+  for _ in 0..3 { run.tick() }
+
+  expect run.rig.pole.is_balanced()
+  expect run.trace.balanced == takeover and run.trace.effort == 392 * takeover
+  cause = Command { sequence: 1, push: 392 }
+  expect run.trace.interventions == [Intervention { start: takeover, cause, length: 4 }]
+}
+
+type Step { wait_ms: u8, sequence_change: Int where -2 <= it <= 5, push: cart.Push }
+
+test "the trace accounts for every verdict, and ignores stale commands" (steps: List<Step>) {
+  var now = Clock.monotonic(), run = new(40), without_stale = new(40), highest = 0, replaced = 0
+  for step in steps {
+    now += Duration.from_ms(step.wait_ms)
+    run.catch_up(now)
+    if run.phase is :ended(_) { break }
+
+    sequence = max(highest + step.sequence_change, 0)
+    verdict = run.drive(sequence, step.push, now)
+    if verdict is :braking { replaced += 1 }
+    if sequence > highest {
+      expect without_stale.drive(sequence, step.push, now) == verdict
+      highest = sequence
+    }
+  }
+
+  run.end(:stopped, now + 2s)
+  without_stale.end(:stopped, now + 2s)
+  expect run == without_stale
+  spells = run.trace.interventions
+  expect spells.sum(spell => spell.replaced) == replaced
+
+  // A sample is the guardian's exactly if it falls in an intervention.
+  for index, sample in run.trace.samples {
+    time = (index + 1) * ticks_per_sample
+    expect sample.is_guardian_driving
+      == spells.any(spell => spell.start < time <= spell.start + spell.length)
+  }
+}

@@ -1,4 +1,4 @@
 # Remote Pendulum Lab
 
 A UDP server that gives each student a simulated cart and pole to balance. So far, students can
-log in.
+log in, start a run and drive its cart.

@@ -7,6 +7,7 @@ import serving
 import tasks
 import server/config
 import server/rate
+import ./lab { Benches }
 import ./server
 import ./sessions { Logins }
 
@@ -18,7 +19,7 @@ data Options is cli.Cli {
 fn main() {
   options = cli.read<Options>("pendulum")
   roster = config.tokens_from_file(options.roster.path())
-  with Logins = sessions.new(), rate.Rates = rate.Meter.new() {
+  with Logins = sessions.new(), Benches = lab.new(), rate.Rates = rate.Meter.new() {
     _serving = serving.begin()
     socket = net.listen_udp(options.listen.host, options.listen.port)
     Console.line("listening on {options.listen}")

@@ -1,6 +1,6 @@
 // These tests run the real main on a simulated network and clock.
 import tasks
-import server/scenarios { checkpoint, send_sigterm, udp_connect_to, write_bytes }
+import server/scenarios { checkpoint, send_sigterm, udp_connect_to, wait, write_bytes }
 
 with scenarios
 
@@ -26,6 +26,26 @@ fn log_in_from(socket: Str, student: Str) -> Text {
   reply = send(socket, "LOGIN {token_of(student)}\n")
   reply.strip_prefix("WELCOME ") else panic("LOGIN got {reply}")
 }
+
+// A student who has logged in from the named socket.
+type Client { socket: Text, key: Text }
+
+fn log_in(student: Str) -> Client {
+  Client { socket: student, key: log_in_from(student, student) }
+}
+
+fn Client.ask(self, verb: Str, rest: Str = "") -> Text { send(@socket, "{verb} {@key} {rest}") }
+
+// The value of the first `name=value` in a reply.
+fn field(reply: Str, name: Str) -> Text {
+  for word in reply.words() {
+    if word.strip_prefix("{name}=") is some(value) { return value }
+  }
+
+  panic("there's no {name} in {reply}")
+}
+
+fn number(reply: Str, name: Str) -> Int { field(reply, name).to_int() else panic("not a number") }
 
 // ## Logging in
 
@@ -64,6 +84,117 @@ test "a datagram that isn't a request gets no reply" {
     expect send("eve", "LOGIN {"x".repeat(600)}") == ""
   })
 }
+
+test "a key works only from its own address, and only on its own student's runs" {
+  with_server(() => {
+    ann = log_in("ann")
+    bob = log_in("bob")
+    _ = ann.ask("START")
+    thief = Client { ..ann, socket: "bob" }
+    expect thief.ask("DRIVE", "1 9 5000") == "ERR bad_key"
+    expect thief.ask("STOP", "1") == "ERR bad_key"
+    expect bob.ask("DRIVE", "1 9 5000") == "ERR no_run"
+    expect bob.ask("STOP", "1") == "ERR no_run"
+    expect field(ann.ask("DRIVE", "1 1 0"), "command") == "applied"
+  })
+}
+
+test "a ninth address logs out the first, and a run carries on from a new address" {
+  with_server(() => {
+    ann = log_in("ann")
+    _ = ann.ask("START")
+    for i in 1..sessions.max_sessions_per_student { _ = log_in_from("other-{i}", "ann") }
+    expect field(ann.ask("DRIVE", "1 1 0"), "command") == "applied"
+
+    moved = Client { socket: "laptop", key: log_in_from("laptop", "ann") }
+    expect ann.ask("DRIVE", "1 2 0") == "ERR bad_key"
+    expect field(moved.ask("DRIVE", "1 1 0"), "command") == "stale"
+    expect field(moved.ask("DRIVE", "1 2 0"), "command") == "applied"
+  })
+}
+
+// ## Driving
+
+test "the rig waits for the first command, and then runs in real time for a minute" {
+  with_server(() => {
+    ann = log_in("ann")
+    expect ann.ask("START") == "STARTED run=1"
+    wait(5m)
+    first = ann.ask("DRIVE", "1 1 1000")
+    tilt = number(first, "angle")
+    expect 20 <= tilt.abs() <= 50
+    expect first
+      == "READING run=1 seq=1 command=applied t=0 position=0 angle={tilt} interventions=0"
+
+    wait(1s)
+    second = ann.ask("DRIVE", "1 2 0")
+    expect number(second, "t") == 1000 and number(second, "position") == 505
+
+    wait(59s)
+    expect ann.ask("DRIVE", "1 3 0") == "ENDED run=1 why=time_up"
+    expect ann.ask("STOP", "1") == "ENDED run=1 why=time_up"
+  })
+}
+
+test "a repeated START or STOP does no harm, and an old run's datagrams don't reach a new one" {
+  with_server(() => {
+    ann = log_in("ann")
+    for _ in 0..2 { expect ann.ask("START") == "STARTED run=1" }
+    _ = ann.ask("DRIVE", "1 1 0")
+    expect ann.ask("START") == "BUSY run=1"
+    for _ in 0..2 { expect ann.ask("STOP", "1") == "ENDED run=1 why=stopped" }
+
+    expect ann.ask("START") == "STARTED run=2"
+    expect ann.ask("DRIVE", "1 2 5000") == "ERR no_run"
+    expect ann.ask("STOP", "1") == "ERR no_run"
+    expect ann.ask("DRIVE", "2 1 0").starts_with("READING run=2 seq=1 command=applied t=0 ")
+  })
+}
+
+test "an old or repeated sequence number is answered, but doesn't move the cart" {
+  with_server(() => {
+    ann = log_in("ann")
+    _ = ann.ask("START")
+    _ = ann.ask("DRIVE", "1 7 0")
+    for sequence in [7, 6, 0, 7] {
+      reply = ann.ask("DRIVE", "1 {sequence} 10000")
+      expect field(reply, "command") == "stale" and number(reply, "position") == 0
+    }
+  })
+}
+
+test "a command that would crash the cart is replaced by braking, and reported" {
+  with_server(() => {
+    ann = log_in("ann")
+    _ = ann.ask("START")
+    replies = List.filled_by(12, i => {
+      wait(100ms)
+      ann.ask("DRIVE", "1 {i + 1} 10000")
+    })
+
+    expect replies[..4].all(reply => field(reply, "command") == "applied")
+    expect field(replies[4], "command") == "braking" and number(replies[4], "interventions") == 1
+    expect replies.all(reply => number(reply, "position") <= 1200)
+    expect field(ann.ask("DRIVE", "1 13 -1000"), "command") == "applied"
+  })
+}
+
+test "when one command arrives from several sockets at once, only one copy drives" {
+  with_server(() => {
+    clients = List.filled_by(3, i => Client { socket: "s{i}", key: log_in_from("s{i}", "ann") })
+    (starts, drives) = simulate(
+      only: [],
+      () => (
+        tasks.map(clients, client => client.ask("START")),
+        tasks.map(clients, client => field(client.ask("DRIVE", "1 1 100"), "command")),
+      ),
+    )
+    expect starts.all(reply => reply == "STARTED run=1")
+    expect drives.sorted() == ["applied", "stale", "stale"]
+  })
+}
+
+// ## Stopping the server
 
 test "the server stops promptly when it's told to" {
   with_server(() => {

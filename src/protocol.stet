@@ -1,16 +1,23 @@
 // The text of the protocol. A request is one datagram of words, and so is its reply.
+must only panic explicitly
+
+import ./cart { Push }
+import ./rig { Command, Reading, Sequence, Verdict }
+import ./run { Ending }
+import ./trace { Ticks }
 
 pub const max_request_size = 512
 
-pub type Request = log_in(token: Text)
+// Each student's runs are numbered from 1.
+pub type RunNumber = Int where it >= 1
 
-// Why a request wasn't carried out. The client is sent the case's name.
-pub type Refusal =
-  | syntax     // The request isn't well formed.
-  | bad_token  // The token isn't on the roster.
-  | slow_down  // There have been too many requests.
+// ## Requests
 
-const verbs: List<Text> = ["LOGIN"]
+pub type Request = log_in(token: Text) | in_session(key: Text, action: Action)
+
+pub type Action = start | drive(RunNumber, Command) | stop(RunNumber)
+
+const verbs: List<Text> = ["LOGIN", "START", "DRIVE", "STOP"]
 
 // Whether a datagram is meant for this server. No reply begins with a verb, so two servers can't be
 // tricked into answering each other forever.
@@ -21,10 +28,62 @@ pub fn is_request(datagram: [u8]) -> Bool {
 pub fn parse(datagram: [u8]) -> Request? {
   match (try datagram.utf8()).words().list() {
     ["LOGIN", token] => :log_in(token)
+    ["START", key] => :in_session(key, :start)
+    ["DRIVE", key, number, sequence, push] => {
+      :in_session(key, :drive(try parse_run(number), try parse_command(sequence, push)))
+    }
+    ["STOP", key, number] => :in_session(key, :stop(try parse_run(number)))
     else => none
   }
 }
 
-pub fn welcome(key: Str) -> Text { "WELCOME {key}\n" }
+fn parse_run(word: Str) -> RunNumber? { RunNumber.of(try word.to_int()) }
+
+fn parse_command(sequence: Str, push: Str) -> Command? {
+  Command { sequence: try Sequence.of(try sequence.to_int()), push: try Push.of(try push.to_int()) }
+}
+
+// ## Replies
+
+pub type Reply =
+  | welcome(key: Text)
+  | started(RunNumber)
+  | busy(RunNumber)
+  | reading(Feedback)
+  | ended(RunNumber, Ending)
+
+// The answer to a motor command. It counts the interventions so far, so a student learns of one
+// even if it came between two commands, or its reply was lost.
+pub data Feedback {
+  run: RunNumber,
+  sequence: Sequence,
+  verdict: Verdict,
+  time: Ticks,
+  reading: Reading,
+  interventions: Size,
+}
+
+// Why a request wasn't carried out. The client is sent the case's name.
+pub type Refusal =
+  | syntax     // The request isn't well formed, or a number is out of range.
+  | bad_token  // The token isn't on the roster.
+  | bad_key    // The key isn't one that this address was given.
+  | slow_down  // There have been too many requests.
+  | no_run     // The student has no such run.
+
+pub fn format(reply: Reply) -> Text {
+  match reply {
+    :welcome(key) => "WELCOME {key}\n"
+    :started(number) => "STARTED run={number}\n"
+    :busy(number) => "BUSY run={number}\n"
+    :reading(Feedback { run: number, sequence, verdict, time, reading, interventions }) => {
+      "READING run={number} seq={sequence} command={verdict.name} t={milliseconds(time)} "
+        + "position={reading.position} angle={reading.angle} interventions={interventions}\n"
+    }
+    :ended(number, ending) => "ENDED run={number} why={ending.name}\n"
+  }
+}
 
 pub fn refusal(reason: Refusal) -> Text { "ERR {reason.name}\n" }
+
+fn milliseconds(ticks: Ticks) -> Int { ticks * cart.tick_ms }

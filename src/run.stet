@@ -105,10 +105,12 @@ pub fn Run.accept(edit self, command: Command, now: MonotonicTime) -> Verdict {
   verdict
 }
 
-// Ends the run at `now`, unless it has ended already.
-pub fn Run.end(edit self, ending: Ending, now: MonotonicTime) {
-  claim @phase is :ended(_)
+// Ends the run at `now`, unless it has ended already, and returns what ended it.
+pub fn Run.end(edit self, ending: Ending, now: MonotonicTime) -> ignorable Ending {
+  claim @phase == :ended(result)
 
   @catch_up(now)
-  if @phase is not :ended(_) { @phase = :ended(ending) }
+  if @phase is :ended(earlier) { return earlier }
+  @phase = :ended(ending)
+  ending
 }

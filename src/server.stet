@@ -6,7 +6,8 @@ import tasks
 import server/auth
 import server/auth_throttle
 import server/config
-import ./protocol { Refusal }
+import ./actions
+import ./protocol { Refusal, Reply }
 import ./sessions { Logins }
 
 data Datagram { sender: net.Peer, bytes: List<u8> }
@@ -33,7 +34,7 @@ fn next_datagram(socket: net.Socket) -> tasks.Next<Datagram> {
 
 fn handle(socket: net.Socket, roster: config.Tokens, datagram: Datagram) {
   if not protocol.is_request(datagram.bytes) { return }
-  reply = answer(roster, datagram) catch reason {
+  text = protocol.format(answer(roster, datagram)) catch reason {
     // The sender may be forged, so a refusal is never longer than its request.
     refusal = protocol.refusal(reason)
     if refusal.size > datagram.bytes.size { return }
@@ -41,17 +42,22 @@ fn handle(socket: net.Socket, roster: config.Tokens, datagram: Datagram) {
   }
 
   // A reply that can't be sent is one more lost datagram.
-  _ = Udp.reply(socket, datagram.sender, reply)
+  _ = Udp.reply(socket, datagram.sender, text)
 }
 
-fn answer(roster: config.Tokens, datagram: Datagram) -> Text fails Refusal {
+fn answer(roster: config.Tokens, datagram: Datagram) -> Reply fails Refusal {
   match protocol.parse(datagram.bytes) else fail :syntax {
     :log_in(token) => {
       student = owner_of_token(roster, token, datagram.sender)
       new_key = codec.hex(Random.bytes(16))
-      protocol.welcome(
+      :welcome(
         shared_state.change(Logins, (all, _) => all.log_in(student, datagram.sender, new_key))
       )
+    }
+    :in_session(key, action) => {
+      student =
+        shared_state.read(Logins, all => all.student(key, datagram.sender)) else fail :bad_key
+      actions.perform(student, action)
     }
   }
 }

@@ -37,3 +37,9 @@ pub fn Sessions.log_in(edit self, student: Str, peer: net.Peer, new_key: Str) ->
   @by_key.put(new_key, Session { student, peer })
   new_key
 }
+
+// Returns whose key this is, but only to the address that it was given to.
+pub fn Sessions.student(self, key: Str, sender: net.Peer) -> Text? {
+  session = try @by_key.get(key)
+  if session.peer == sender { session.student } else { none }
+}

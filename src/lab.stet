@@ -1,5 +1,6 @@
 // The state that requests share: a bench for each student, which holds their latest run.
 import shared_state { SharedState, Table, Visitor }
+import ./link { Link }
 import ./pole { Angle }
 import ./protocol { Refusal, Reply, RunNumber }
 import ./rig { Command }
@@ -7,7 +8,7 @@ import ./run { Run }
 
 pub shared port Benches = SharedState<Lab>
 
-data Bench { number: RunNumber, run: Run }
+data Bench { number: RunNumber, link: Link, run: Run }
 
 pub type Lab { benches: Table<Text, Bench> = Table() }
 
@@ -16,19 +17,24 @@ fn Lab.visit_tables(edit self, edit visitor: Visitor) { @benches.visit(edit visi
 pub fn new() -> SharedState<Lab> { shared_state.new(Lab {}, Lab.visit_tables) }
 
 // Sets up the student's next run. A late or repeated START never disturbs the one on the bench.
-pub fn Lab.start(edit self, student: Str, tilt: Angle, now: MonotonicTime) -> Reply {
+pub fn Lab.start(edit self, student: Str, link: Link, tilt: Angle, now: MonotonicTime) -> Reply {
   var number = 1
   if edit @benches.get_to_edit(student) is some(bench) {
     bench.run.catch_up(now)
     match bench.run.phase {
-      :waiting => return :started(bench.number)
-      :running(_) => return :busy(bench.number)
+      :waiting if bench.link == link => return :started(bench.number, link)
+      :waiting | :running(_) => return :busy(bench.number)
       :ended(_) => number = bench.number + 1
     }
   }
 
-  @benches.put(student, Bench { number, run: run.new(tilt) })
-  :started(number)
+  @benches.put(student, Bench { number, link, run: run.new(tilt) })
+  :started(number, link)
+}
+
+pub fn Lab.link(self, student: Str, number: RunNumber) -> Link? {
+  bench = try @benches.get(student)
+  if bench.number == number { bench.link } else { none }
 }
 
 pub fn Lab.drive(

@@ -118,7 +118,7 @@ test "a ninth address logs out the first, and a run carries on from a new addres
 test "the rig waits for the first command, and then runs in real time for a minute" {
   with_server(() => {
     ann = log_in("ann")
-    expect ann.ask("START") == "STARTED run=1"
+    expect ann.ask("START") == "STARTED run=1 delay=0 loss=0"
     wait(5m)
     first = ann.ask("DRIVE", "1 1 1000")
     tilt = number(first, "angle")
@@ -139,12 +139,12 @@ test "the rig waits for the first command, and then runs in real time for a minu
 test "a repeated START or STOP does no harm, and an old run's datagrams don't reach a new one" {
   with_server(() => {
     ann = log_in("ann")
-    for _ in 0..2 { expect ann.ask("START") == "STARTED run=1" }
+    for _ in 0..2 { expect ann.ask("START") == "STARTED run=1 delay=0 loss=0" }
     _ = ann.ask("DRIVE", "1 1 0")
     expect ann.ask("START") == "BUSY run=1"
     for _ in 0..2 { expect ann.ask("STOP", "1") == "ENDED run=1 why=stopped" }
 
-    expect ann.ask("START") == "STARTED run=2"
+    expect ann.ask("START") == "STARTED run=2 delay=0 loss=0"
     expect ann.ask("DRIVE", "1 2 5000") == "ERR no_run"
     expect ann.ask("STOP", "1") == "ERR no_run"
     expect ann.ask("DRIVE", "2 1 0").starts_with("READING run=2 seq=1 command=applied t=0 ")
@@ -189,8 +189,78 @@ test "when one command arrives from several sockets at once, only one copy drive
         tasks.map(clients, client => field(client.ask("DRIVE", "1 1 100"), "command")),
       ),
     )
-    expect starts.all(reply => reply == "STARTED run=1")
+    expect starts.all(reply => reply == "STARTED run=1 delay=0 loss=0")
     expect drives.sorted() == ["applied", "stale", "stale"]
+  })
+}
+
+// ## Delay and loss
+
+// A scene adds a fixed time to any reply that isn't immediate, so this compares two delays.
+test "the round trip grows by exactly the delay" {
+  with_server(() => {
+    [short, long] = [("ann", 100), ("bob", 400)].map(((student, delay)) => {
+      client = log_in(student)
+      _ = client.ask("START", "delay={delay}")
+      since = checkpoint()
+      expect client.ask("DRIVE", "1 1 0").starts_with("READING")
+      checkpoint().at - since.at
+    })[..] else panic("there are two")
+
+    expect long - short == 300
+  })
+}
+
+test "the delay holds up the command itself, and not just its reply" {
+  with_server(() => {
+    ann = log_in("ann")
+    expect ann.ask("START", "delay=200") == "STARTED run=1 delay=200 loss=0"
+    expect ann.ask("START", "delay=100") == "BUSY run=1"
+    expect number(ann.ask("DRIVE", "1 1 0"), "t") == 0
+
+    // This one is still on its way when the run stops, so it's never applied.
+    expect send("ann", "DRIVE {ann.key} 1 2 0", limit: 1ms) == ""
+    expect ann.ask("STOP", "1") == "ENDED run=1 why=stopped"
+    expect send("ann", "") == "ENDED run=1 why=stopped"
+  })
+}
+
+test "a delayed command can't reach the student's next run, or hold up anyone else" {
+  with_server(() => {
+    ann = log_in("ann")
+    bob = log_in("bob")
+    _ = ann.ask("START", "delay=500")
+    _ = bob.ask("START")
+    expect send("ann", "DRIVE {ann.key} 1 9 10000", limit: 1ms) == ""
+    expect send("bob", "DRIVE {bob.key} 1 1 0", limit: 1ms).starts_with("READING")
+    _ = ann.ask("STOP", "1")
+    _ = ann.ask("START")
+    expect send("ann", "") == "ERR no_run"
+    expect ann.ask("DRIVE", "2 1 0").starts_with("READING run=2 seq=1 command=applied t=0 ")
+  })
+}
+
+// At 50% each way, 100 of 400 round trips survive on average, with a standard deviation under 9.
+test "commands and replies are each lost at the rate asked for" {
+  with_server(() => {
+    ann = log_in("ann")
+    _ = ann.ask("START", "loss=50")
+    replies = List.filled_by(400, i => {
+      wait(10ms)
+      send("ann", "DRIVE {ann.key} 1 {i + 1} 0", limit: 10ms)
+    })
+
+    expect 55 <= replies.count(reply => reply != "") <= 145
+  })
+}
+
+test "a run that loses everything can still be stopped" {
+  with_server(() => {
+    ann = log_in("ann")
+    _ = ann.ask("START", "loss=100")
+    for sequence in 1..=20 { expect ann.ask("DRIVE", "1 {sequence} 0") == "" }
+    expect ann.ask("START", "loss=100") == "STARTED run=1 delay=0 loss=100"
+    expect ann.ask("STOP", "1") == "ENDED run=1 why=stopped"
   })
 }
 

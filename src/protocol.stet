@@ -2,6 +2,7 @@
 must only panic explicitly
 
 import ./cart { Push }
+import ./link { DelayMs, Link, Percent }
 import ./rig { Command, Reading, Sequence, Verdict }
 import ./run { Ending }
 import ./trace { Ticks }
@@ -15,7 +16,7 @@ pub type RunNumber = Int where it >= 1
 
 pub type Request = log_in(token: Text) | in_session(key: Text, action: Action)
 
-pub type Action = start | drive(RunNumber, Command) | stop(RunNumber)
+pub type Action = start(Link) | drive(RunNumber, Command) | stop(RunNumber)
 
 const verbs: List<Text> = ["LOGIN", "START", "DRIVE", "STOP"]
 
@@ -26,15 +27,31 @@ pub fn is_request(datagram: [u8]) -> Bool {
 }
 
 pub fn parse(datagram: [u8]) -> Request? {
-  match (try datagram.utf8()).words().list() {
+  words = (try datagram.utf8()).words().list()
+  match words {
     ["LOGIN", token] => :log_in(token)
-    ["START", key] => :in_session(key, :start)
+    ["START", key, ..] => :in_session(key, :start(try parse_link(words[2..])))
     ["DRIVE", key, number, sequence, push] => {
       :in_session(key, :drive(try parse_run(number), try parse_command(sequence, push)))
     }
     ["STOP", key, number] => :in_session(key, :stop(try parse_run(number)))
     else => none
   }
+}
+
+fn parse_link(options: [Str]) -> Link? {
+  var delay_ms: DelayMs? = none, loss: Percent? = none
+  for option in options {
+    (name, value) = option.cut('=')
+    number = try (try value).to_int()
+    match name {
+      "delay" if delay_ms is none => delay_ms = try DelayMs.of(number)
+      "loss" if loss is none => loss = try Percent.of(number)
+      else => return none
+    }
+  }
+
+  Link { delay_ms: delay_ms else 0, loss: loss else 0 }
 }
 
 fn parse_run(word: Str) -> RunNumber? { RunNumber.of(try word.to_int()) }
@@ -47,7 +64,7 @@ fn parse_command(sequence: Str, push: Str) -> Command? {
 
 pub type Reply =
   | welcome(key: Text)
-  | started(RunNumber)
+  | started(RunNumber, Link)
   | busy(RunNumber)
   | reading(Feedback)
   | ended(RunNumber, Ending)
@@ -74,7 +91,7 @@ pub type Refusal =
 pub fn format(reply: Reply) -> Text {
   match reply {
     :welcome(key) => "WELCOME {key}\n"
-    :started(number) => "STARTED run={number}\n"
+    :started(number, link) => "STARTED run={number} {format_link(link)}\n"
     :busy(number) => "BUSY run={number}\n"
     :reading(Feedback { run: number, sequence, verdict, time, reading, interventions }) => {
       "READING run={number} seq={sequence} command={verdict.name} t={milliseconds(time)} "
@@ -85,5 +102,7 @@ pub fn format(reply: Reply) -> Text {
 }
 
 pub fn refusal(reason: Refusal) -> Text { "ERR {reason.name}\n" }
+
+fn format_link(link: Link) -> Text { "delay={link.delay_ms} loss={link.loss}" }
 
 fn milliseconds(ticks: Ticks) -> Int { ticks * cart.tick_ms }

@@ -14,8 +14,17 @@ test "a number that's out of range is refused, and not clamped" {
     "DRIVE k 0 1 0",
     "DRIVE k 1 1",
     "DRIVE k 1 1 0 0",
+    "START k delay=501",
+    "START k delay=-1",
+    "START k loss=101",
   )
   expect parse(request) is none
+}
+
+test "a link's options come in any order, but only once" {
+  expect parse("START k loss=5 delay=40")
+    == :in_session("k", :start(Link { delay_ms: 40, loss: 5 }))
+  expect parse("START k {each("loss=5 loss=5", "loss", "loss=", "jitter=5")}") is none
 }
 
 test "no reply can be taken for a request" (reply: Reply, reason: Refusal) {

@@ -34,7 +34,7 @@ fn next_datagram(socket: net.Socket) -> tasks.Next<Datagram> {
 
 fn handle(socket: net.Socket, roster: config.Tokens, datagram: Datagram) {
   if not protocol.is_request(datagram.bytes) { return }
-  text = protocol.format(answer(roster, datagram)) catch reason {
+  text = protocol.format(answer(roster, datagram) else return) catch reason {
     // The sender may be forged, so a refusal is never longer than its request.
     refusal = protocol.refusal(reason)
     if refusal.size > datagram.bytes.size { return }
@@ -45,7 +45,7 @@ fn handle(socket: net.Socket, roster: config.Tokens, datagram: Datagram) {
   _ = Udp.reply(socket, datagram.sender, text)
 }
 
-fn answer(roster: config.Tokens, datagram: Datagram) -> Reply fails Refusal {
+fn answer(roster: config.Tokens, datagram: Datagram) -> Reply? fails Refusal {
   match protocol.parse(datagram.bytes) else fail :syntax {
     :log_in(token) => {
       student = owner_of_token(roster, token, datagram.sender)

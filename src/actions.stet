@@ -1,10 +1,12 @@
 // Carries out the requests of a student who has logged in.
 import shared_state
+import ./archive { RunNumber, database }
 import ./lab { Benches }
 import ./link { Link }
 import ./pole { Angle }
-import ./protocol { Action, Refusal, Reply, RunNumber }
+import ./protocol { Action, Refusal, Reply }
 import ./rig { Command }
+import ./saving
 
 // Returns none if the run's link lost the request or its reply.
 pub fn perform(student: Str, action: Action) -> Reply? fails Refusal {
@@ -12,12 +14,15 @@ pub fn perform(student: Str, action: Action) -> Reply? fails Refusal {
     :start(link) => start(student, link)
     :drive(number, command) => drive(student, number, command)
     :stop(number) => stop(student, number)
+    :list_runs => list_runs(student)
   }
 }
 
-fn start(student: Str, link: Link) -> Reply {
+fn start(student: Str, link: Link) -> Reply fails Refusal {
+  if not saving.save_if_ended(student) { fail :not_saved }
+  first_number = database.state().next_number(student)
   tilt = random_tilt()
-  shared_state.change(Benches, (all, _) => all.start(student, link, tilt, Clock.monotonic()))
+  shared_state.change(Benches, (all, _) => all.start(student, link, tilt, first_number))
 }
 
 // Only motor commands and their replies go over the link, so a student can always stop a run.
@@ -29,8 +34,16 @@ fn drive(student: Str, number: RunNumber, command: Command) -> Reply? fails Refu
   if link.carry() { reply } else { none }
 }
 
+// Replies once the run is on disk.
 fn stop(student: Str, number: RunNumber) -> Reply fails Refusal {
-  shared_state.change(Benches, (all, _) => all.stop(student, number, Clock.monotonic()))
+  reply = shared_state.change(Benches, (all, _) => all.stop(student, number, Clock.monotonic()))
+  if not saving.save_if_ended(student) { fail :not_saved }
+  reply
+}
+
+fn list_runs(student: Str) -> Reply {
+  (first, last) = database.state().span(student) else return :none_saved
+  :saved(first, last)
 }
 
 // The pole never starts upright, so doing nothing doesn't balance it.

@@ -1,14 +1,15 @@
 // The state that requests share: a bench for each student, which holds their latest run.
 import shared_state { SharedState, Table, Visitor }
+import ./archive { Record, RunNumber }
 import ./link { Link }
 import ./pole { Angle }
-import ./protocol { Refusal, Reply, RunNumber }
+import ./protocol { Refusal, Reply }
 import ./rig { Command }
-import ./run { Run }
+import ./run { Ending, Run }
 
 pub shared port Benches = SharedState<Lab>
 
-data Bench { number: RunNumber, link: Link, run: Run }
+data Bench { number: RunNumber, link: Link, run: Run, is_saved: Bool = false }
 
 pub type Lab { benches: Table<Text, Bench> = Table() }
 
@@ -17,15 +18,19 @@ fn Lab.visit_tables(edit self, edit visitor: Visitor) { @benches.visit(edit visi
 pub fn new() -> SharedState<Lab> { shared_state.new(Lab {}, Lab.visit_tables) }
 
 // Sets up the student's next run. A late or repeated START never disturbs the one on the bench.
-pub fn Lab.start(edit self, student: Str, link: Link, tilt: Angle, now: MonotonicTime) -> Reply {
-  var number = 1
-  if edit @benches.get_to_edit(student) is some(bench) {
-    bench.run.catch_up(now)
-    match bench.run.phase {
-      :waiting if bench.link == link => return :started(bench.number, link)
-      :waiting | :running(_) => return :busy(bench.number)
-      :ended(_) => number = bench.number + 1
-    }
+// `first_number` is for a student who hasn't had a run since the server started.
+pub fn Lab.start(
+  edit self,
+  student: Str,
+  link: Link,
+  tilt: Angle,
+  first_number: RunNumber,
+) -> Reply {
+  var number = first_number
+  if @benches.get(student) is some(bench) {
+    if bench.run.phase is :waiting and bench.link == link { return :started(bench.number, link) }
+    if not bench.is_saved { return :busy(bench.number) }
+    number = bench.number + 1
   }
 
   @benches.put(student, Bench { number, link, run: run.new(tilt) })
@@ -70,4 +75,30 @@ fn Lab.bench_to_edit(edit self, student: Str, number: RunNumber) -> edit Bench f
   edit bench = @benches.get_to_edit(student) else fail :no_run
   if bench.number != number { fail :no_run }
   bench
+}
+
+// ## Saving
+
+pub fn Lab.students_with_unsaved_runs(self) -> List<Text> {
+  @benches.keys_where((_, bench) => bench.run.phase is not :waiting and not bench.is_saved)
+}
+
+// Returns the student's run if it has ended by `now` and isn't saved yet.
+pub fn Lab.to_save(edit self, student: Str, now: MonotonicTime) -> (RunNumber, Record)? {
+  edit bench = @benches.get_to_edit(student) else return none
+  if bench.is_saved { return none }
+  bench.run.catch_up(now)
+  :ended(ending) = bench.run.phase else return none
+  (bench.number, Record { link: bench.link, ending, trace: bench.run.trace })
+}
+
+// Two tasks may save the same run, and the student may have begun another before the second is
+// done.
+pub fn Lab.mark_saved(edit self, student: Str, number: RunNumber) {
+  edit bench = @benches.at_to_edit(student)
+  if bench.number == number { bench.is_saved = true }
+}
+
+pub fn Lab.end_all(edit self, ending: Ending, now: MonotonicTime) {
+  for student in @benches.keys() { @benches.at_to_edit(student).run.end(ending, now) }
 }

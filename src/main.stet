@@ -1,30 +1,48 @@
-// pendulum --listen HOST:PORT --roster FILE
+// pendulum --listen HOST:PORT --roster FILE [--data FOLDER]
 //
 // A UDP server that gives each student a simulated cart and pole. README.md has the protocol.
 import cli
 import net
 import serving
+import system
 import tasks
 import server/config
 import server/rate
+import server/saved_state
+import ./archive { database }
 import ./lab { Benches }
+import ./saving
 import ./server
 import ./sessions { Logins }
 
 data Options is cli.Cli {
   listen: net.Address,  // where students send their datagrams
   roster: cli.File,     // the students, with a line "NAME 0 TOKEN" for each
+  data: cli.File?,      // the folder for finished runs (data by default)
 }
 
 fn main() {
+  system.private_file_modes()  // so that this machine's other users can't read the traces
   options = cli.read<Options>("pendulum")
   roster = config.tokens_from_file(options.roster.path())
-  with Logins = sessions.new(), Benches = lab.new(), rate.Rates = rate.Meter.new() {
-    _serving = serving.begin()
-    socket = net.listen_udp(options.listen.host, options.listen.port)
-    Console.line("listening on {options.listen}")
-    was_told_to_stop =
-      tasks.cancel_when(() => server.serve(socket, roster), () => { _ = Signal.wait_for_term() })
-    if not was_told_to_stop { fail config.exit_error(1, "the socket failed") }
+  folder: Path = options.data?.path() else "data"
+  with saved_state.Store = database.open_in(folder),
+      Logins = sessions.new(),
+      Benches = lab.new(),
+      rate.Rates = rate.Meter.new() {
+    database.upkeep().run(() => serve_until_stopped(options.listen, roster))
   }
+}
+
+fn serve_until_stopped(address: net.Address, roster: config.Tokens) {
+  _serving = serving.begin()
+  socket = net.listen_udp(address.host, address.port)
+  Console.line("listening on {address}")
+  (was_told_to_stop, _, _) = tasks.race(
+    () => server.serve(socket, roster),
+    saving.keep_saving,
+    () => { _ = Signal.wait_for_term() },
+  )
+  if not saving.end_and_save_all() { fail config.exit_error(1, "some runs couldn't be saved") }
+  if not was_told_to_stop { fail config.exit_error(1, "the socket failed") }
 }

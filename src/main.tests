@@ -1,6 +1,8 @@
 // These tests run the real main on a simulated network and clock.
 import tasks
-import server/scenarios { checkpoint, send_sigterm, udp_connect_to, wait, write_bytes }
+import server/scenarios {
+  checkpoint, power_loss, send_sigterm, set_disk_fault, start, udp_connect_to, wait, write_bytes,
+}
 
 with scenarios
 
@@ -264,12 +266,75 @@ test "a run that loses everything can still be stopped" {
   })
 }
 
+// ## Saving
+
+test "a run is saved when it's stopped or its time is up, and survives a power cut" {
+  with_server(() => {
+    ann = log_in("ann")
+    expect ann.ask("RUNS") == "SAVED none"
+    _ = ann.ask("START")
+    _ = ann.ask("STOP", "1")
+    expect ann.ask("RUNS") == "SAVED first=1 last=1"
+
+    _ = ann.ask("START")
+    _ = ann.ask("DRIVE", "2 1 0")
+    wait(62s)
+    power_loss()
+    start([])
+    expect ann.ask("DRIVE", "2 2 0") == "ERR bad_key"
+    again = log_in("ann")
+    expect again.ask("RUNS") == "SAVED first=1 last=2"
+    expect number(again.ask("START"), "run") == 3
+    expect log_in("bob").ask("RUNS") == "SAVED none"
+  })
+}
+
+test "while the disk is full, others drive on, and a finished run waits to be saved" {
+  with_server(() => {
+    ann = log_in("ann")
+    bob = log_in("bob")
+    _ = ann.ask("START")
+    _ = bob.ask("START")
+    set_disk_fault(:full)
+    expect ann.ask("STOP", "1") == "ERR not_saved"
+    expect ann.ask("START") == "ERR not_saved"
+    expect bob.ask("DRIVE", "1 1 0").starts_with("READING")
+
+    set_disk_fault(:ok)
+    wait(10s)
+    expect ann.ask("RUNS") == "SAVED first=1 last=1"
+    expect number(ann.ask("START"), "run") == 2
+  })
+}
+
+test "STOPs and STARTs that cross save the run once, and don't lose the next" {
+  with_server(() => {
+    clients = List.filled_by(4, i => Client { socket: "s{i}", key: log_in_from("s{i}", "ann") })
+    _ = clients[0].ask("START")
+    _ = clients[0].ask("DRIVE", "1 1 0")
+    _ = simulate(only: [], () => tasks.map_index(4, i => {
+      if i < 2 { clients[i].ask("STOP", "1") } else { clients[i].ask("START") }
+    }))
+
+    expect number(clients[0].ask("START"), "run") == 2
+    expect clients[0].ask("STOP", "2") == "ENDED run=2 why=stopped"
+    expect clients[0].ask("RUNS") == "SAVED first=1 last=2"
+  })
+}
+
 // ## Stopping the server
 
-test "the server stops promptly when it's told to" {
+test "the server stops promptly when it's told to, and saves the runs in progress" {
   with_server(() => {
+    ann = log_in("ann")
+    _ = ann.ask("START", "delay=500")
+    _ = ann.ask("DRIVE", "1 1 0")
+    _ = send("ann", "DRIVE {ann.key} 1 2 0", limit: 1ms)
     since = checkpoint()
     send_sigterm()
     expect since.exit_codes() == [0] and checkpoint().at - since.at < 1000
+
+    start([])
+    expect log_in("ann").ask("RUNS") == "SAVED first=1 last=1"
   })
 }

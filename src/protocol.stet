@@ -1,6 +1,7 @@
 // The text of the protocol. A request is one datagram of words, and so is its reply.
 must only panic explicitly
 
+import ./archive { RunNumber }
 import ./cart { Push }
 import ./link { DelayMs, Link, Percent }
 import ./rig { Command, Reading, Sequence, Verdict }
@@ -9,16 +10,13 @@ import ./trace { Ticks }
 
 pub const max_request_size = 512
 
-// Each student's runs are numbered from 1.
-pub type RunNumber = Int where it >= 1
-
 // ## Requests
 
 pub type Request = log_in(token: Text) | in_session(key: Text, action: Action)
 
-pub type Action = start(Link) | drive(RunNumber, Command) | stop(RunNumber)
+pub type Action = start(Link) | drive(RunNumber, Command) | stop(RunNumber) | list_runs
 
-const verbs: List<Text> = ["LOGIN", "START", "DRIVE", "STOP"]
+const verbs: List<Text> = ["LOGIN", "START", "DRIVE", "STOP", "RUNS"]
 
 // Whether a datagram is meant for this server. No reply begins with a verb, so two servers can't be
 // tricked into answering each other forever.
@@ -35,6 +33,7 @@ pub fn parse(datagram: [u8]) -> Request? {
       :in_session(key, :drive(try parse_run(number), try parse_command(sequence, push)))
     }
     ["STOP", key, number] => :in_session(key, :stop(try parse_run(number)))
+    ["RUNS", key] => :in_session(key, :list_runs)
     else => none
   }
 }
@@ -68,6 +67,8 @@ pub type Reply =
   | busy(RunNumber)
   | reading(Feedback)
   | ended(RunNumber, Ending)
+  | saved(first: RunNumber, last: RunNumber)
+  | none_saved
 
 // The answer to a motor command. It counts the interventions so far, so a student learns of one
 // even if it came between two commands, or its reply was lost.
@@ -87,6 +88,7 @@ pub type Refusal =
   | bad_key    // The key isn't one that this address was given.
   | slow_down  // There have been too many requests.
   | no_run     // The student has no such run.
+  | not_saved  // The run has ended, but the disk hasn't taken it yet.
 
 pub fn format(reply: Reply) -> Text {
   match reply {
@@ -98,6 +100,8 @@ pub fn format(reply: Reply) -> Text {
         + "position={reading.position} angle={reading.angle} interventions={interventions}\n"
     }
     :ended(number, ending) => "ENDED run={number} why={ending.name}\n"
+    :saved(first, last) => "SAVED first={first} last={last}\n"
+    :none_saved => "SAVED none\n"
   }
 }
 

@@ -1,6 +1,7 @@
 // The record of one run: its score, its effort, its interventions and samples of its motion.
 must only panic explicitly
 
+import server/store
 import ./cart { Push }
 import ./rig { Command, Reading }
 
@@ -31,6 +32,8 @@ pub type Trace {
   // The score never includes any of the guardian's time.
   claim @balanced + @interventions.sum(each => each.length) <= @elapsed
   claim 0 <= @effort <= @elapsed * cart.max_push
+
+pub Trace is store.Row
 
 pub fn new() -> Trace { Trace {} }
 

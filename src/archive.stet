@@ -1,0 +1,55 @@
+// The finished runs, which are kept on disk.
+import server/rules
+import server/saved_state
+import server/store
+import ./link { Link }
+import ./run { Ending }
+import ./trace { Trace }
+
+// A student's older runs make way for new ones, so that nobody can fill the store.
+pub const kept_runs = 200
+
+// Each student's runs are numbered from 1.
+pub type RunNumber = Int where it >= 1
+
+pub data Record { link: Link, ending: Ending, trace: Trace }
+
+pub type Archive { runs: store.Table<(Text, Int), Record> = store.Table() }
+
+pub Archive is store.Tables
+
+pub const database = saved_state.Database<Archive>.new()
+
+pub Archive is saved_state.Stored {
+  fn rules(before: Archive, after: Archive, edit tx: saved_state.Tx) {
+    are_kept = after.runs.all_changes(before.runs, ((student, number), was, now) => {
+      was is none or (now is none and after.runs.has((student, number + kept_runs)))
+    })
+
+    tx.guard_rule("a saved run never changes, and only goes to make room", are_kept)
+  }
+}
+
+// The student's oldest and newest runs. They have all those in between too.
+pub fn Archive.span(self, student: Str) -> (RunNumber, RunNumber)? {
+  (_, first) = try @runs.all().under(student).limit(1).keys().first()
+  (_, last) = try @runs.all().under(student).reversed().limit(1).keys().first()
+  (first, last)
+}
+
+pub fn Archive.next_number(self, student: Str) -> RunNumber {
+  (_, last) = @span(student) else return 1
+  last + 1
+}
+
+// Adding a run again does nothing, so a save whose outcome is unknown can be repeated.
+fn Archive.add(edit self, student: Str, number: RunNumber, record: Record) {
+  if number < @next_number(student) { return }
+  @runs.insert((student, number), record)
+  @runs.remove((student, number - kept_runs))
+}
+
+// Returns once the run is on disk.
+pub fn save(student: Str, number: RunNumber, record: Record) {
+  database.change(rules.no_caller(), (archive, _) => archive.add(student, number, record))
+}

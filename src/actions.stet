@@ -15,6 +15,7 @@ pub fn perform(student: Str, action: Action) -> Reply? fails Refusal {
     :drive(number, command) => drive(student, number, command)
     :stop(number) => stop(student, number)
     :list_runs => list_runs(student)
+    :fetch_trace(number, from_line) => fetch_trace(student, number, from_line)
   }
 }
 
@@ -44,6 +45,17 @@ fn stop(student: Str, number: RunNumber) -> Reply fails Refusal {
 fn list_runs(student: Str) -> Reply {
   (first, last) = database.state().span(student) else return :none_saved
   :saved(first, last)
+}
+
+// Only a run that's on disk is shown, so what a student has seen can't be lost.
+fn fetch_trace(student: Str, number: RunNumber, from_line: Size) -> Reply fails Refusal {
+  is_on_bench = shared_state.read(Benches, all => all.link(student, number)) is not none
+  if is_on_bench and not saving.save_if_ended(student) { fail :not_saved }
+  if database.state().record(student, number) is some(record) {
+    return :page(number, record, from_line)
+  }
+
+  if is_on_bench { :busy(number) } else { fail :no_run }
 }
 
 // The pole never starts upright, so doing nothing doesn't balance it.

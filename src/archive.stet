@@ -30,6 +30,10 @@ pub Archive is saved_state.Stored {
   }
 }
 
+pub fn Archive.record(self, student: Str, number: RunNumber) -> Record? {
+  @runs.get((student, number))
+}
+
 // The student's oldest and newest runs. They have all those in between too.
 pub fn Archive.span(self, student: Str) -> (RunNumber, RunNumber)? {
   (_, first) = try @runs.all().under(student).limit(1).keys().first()

@@ -10,6 +10,8 @@ pub data Link {
   loss: Percent = 0,      // The chance that a datagram is dropped, in each direction.
 }
 
+pub fn Link.describe(self) -> Text { "delay={@delay_ms} loss={@loss}" }
+
 // Carries a datagram one way, and returns whether it arrived. None does once the server is
 // stopping.
 pub fn Link.carry(self) -> Bool {

@@ -49,6 +49,17 @@ fn field(reply: Str, name: Str) -> Text {
 
 fn number(reply: Str, name: Str) -> Int { field(reply, name).to_int() else panic("not a number") }
 
+// Fetches every page of a trace, and returns its lines.
+fn Client.trace(self, run: Int) -> List<Text> {
+  var lines = List<Text>()
+  loop {
+    wait(10ms)
+    page = @ask("TRACE", "{run} {lines.size}")
+    for line in page.lines()[1..] { lines.push(line) }
+    if lines.size == number(page, "lines") { return lines }
+  }
+}
+
 // ## Logging in
 
 test "a repeated login gets the same key, and another address gets its own" {
@@ -266,6 +277,60 @@ test "a run that loses everything can still be stopped" {
   })
 }
 
+// ## Traces
+
+test "a trace shows the balance time, the effort and every intervention" {
+  with_server(() => {
+    ann = log_in("ann")
+    _ = ann.ask("START")
+    _ = ann.ask("DRIVE", "1 1 10000")
+    expect ann.ask("TRACE", "1") == "BUSY run=1"
+    wait(2s)
+    expect number(ann.ask("DRIVE", "1 2 -10000"), "interventions") == 1
+    wait(58s)
+    expect ann.ask("DRIVE", "1 3 0") == "ENDED run=1 why=time_up"
+
+    lines = ann.trace(1)
+    expect lines.size == 1 + 2 + 1200
+    expect lines[0].starts_with("summary why=time_up ms=60000 ")
+    expect number(lines[0], "guardian_ms") == 60_000 - 340 - 480
+    expect number(lines[0], "effort") == 3400 + 4800
+
+    // The pole is upright at the start, and swings over the top once more while ann has the motor.
+    // Each sample stands for 50 ms, so it can miss the length of each of those spells by that much.
+    upright = lines.count(
+      line => line.words().list() is ["sample", _, _, angle, _, "student"]
+        and angle.to_int() is some(n)
+        and n.abs() <= 200
+    )
+    expect (number(lines[0], "balance_ms") - 50 * upright).abs() < 100
+    expect lines[1] == "intervention t=340 ms=1660 seq=1 push=10000 replaced=0"
+    expect lines[2] == "intervention t=2480 ms=57520 seq=2 push=-10000 replaced=0"
+    expect lines[1202].starts_with("sample 60000 ") and lines[1202].ends_with(" 0 guardian")
+
+    expect ann.ask("TRACE", "2") == "ERR no_run"
+    expect log_in("bob").ask("TRACE", "1") == "ERR no_run"
+    expect Client { ..ann, socket: "bob" }.ask("TRACE", "1") == "ERR bad_key"
+  })
+}
+
+test "whatever fails, a run that was confirmed or shown stays as it was" {
+  with_server(() => {
+    ann = log_in("ann")
+    _ = ann.ask("START")
+    _ = ann.ask("DRIVE", "1 1 10000")
+    wait(500ms)
+    (stopped, shown) = simulate(() => (ann.ask("STOP", "1"), ann.ask("TRACE", "1")))
+
+    wait(10s)
+    power_loss()
+    start([])
+    later = Client { socket: "later", key: log_in_from("later", "ann") }.ask("TRACE", "1")
+    if stopped.starts_with("ENDED") { expect later.starts_with("PAGE") }
+    if shown.starts_with("PAGE") { expect later == shown }
+  })
+}
+
 // ## Saving
 
 test "a run is saved when it's stopped or its time is up, and survives a power cut" {
@@ -298,6 +363,7 @@ test "while the disk is full, others drive on, and a finished run waits to be sa
     set_disk_fault(:full)
     expect ann.ask("STOP", "1") == "ERR not_saved"
     expect ann.ask("START") == "ERR not_saved"
+    expect ann.ask("TRACE", "1") == "ERR not_saved"
     expect bob.ask("DRIVE", "1 1 0").starts_with("READING")
 
     set_disk_fault(:ok)
@@ -335,6 +401,6 @@ test "the server stops promptly when it's told to, and saves the runs in progres
     expect since.exit_codes() == [0] and checkpoint().at - since.at < 1000
 
     start([])
-    expect log_in("ann").ask("RUNS") == "SAVED first=1 last=1"
+    expect field(log_in("ann").ask("TRACE", "1"), "why") == "shutdown"
   })
 }

@@ -1,12 +1,13 @@
 // The text of the protocol. A request is one datagram of words, and so is its reply.
 must only panic explicitly
 
-import ./archive { RunNumber }
+import ./archive { Record, RunNumber }
 import ./cart { Push }
 import ./link { DelayMs, Link, Percent }
+import ./pages
 import ./rig { Command, Reading, Sequence, Verdict }
 import ./run { Ending }
-import ./trace { Ticks }
+import ./trace { Ticks, milliseconds }
 
 pub const max_request_size = 512
 
@@ -14,9 +15,14 @@ pub const max_request_size = 512
 
 pub type Request = log_in(token: Text) | in_session(key: Text, action: Action)
 
-pub type Action = start(Link) | drive(RunNumber, Command) | stop(RunNumber) | list_runs
+pub type Action =
+  | start(Link)
+  | drive(RunNumber, Command)
+  | stop(RunNumber)
+  | list_runs
+  | fetch_trace(run: RunNumber, from_line: Size)
 
-const verbs: List<Text> = ["LOGIN", "START", "DRIVE", "STOP", "RUNS"]
+const verbs: List<Text> = ["LOGIN", "START", "DRIVE", "STOP", "RUNS", "TRACE"]
 
 // Whether a datagram is meant for this server. No reply begins with a verb, so two servers can't be
 // tricked into answering each other forever.
@@ -34,6 +40,10 @@ pub fn parse(datagram: [u8]) -> Request? {
     }
     ["STOP", key, number] => :in_session(key, :stop(try parse_run(number)))
     ["RUNS", key] => :in_session(key, :list_runs)
+    ["TRACE", key, number] => :in_session(key, :fetch_trace(try parse_run(number), 0))
+    ["TRACE", key, number, from] => {
+      :in_session(key, :fetch_trace(try parse_run(number), try Size.of(try from.to_int())))
+    }
     else => none
   }
 }
@@ -69,6 +79,7 @@ pub type Reply =
   | ended(RunNumber, Ending)
   | saved(first: RunNumber, last: RunNumber)
   | none_saved
+  | page(run: RunNumber, record: Record, from_line: Size)
 
 // The answer to a motor command. It counts the interventions so far, so a student learns of one
 // even if it came between two commands, or its reply was lost.
@@ -93,7 +104,7 @@ pub type Refusal =
 pub fn format(reply: Reply) -> Text {
   match reply {
     :welcome(key) => "WELCOME {key}\n"
-    :started(number, link) => "STARTED run={number} {format_link(link)}\n"
+    :started(number, link) => "STARTED run={number} {link.describe()}\n"
     :busy(number) => "BUSY run={number}\n"
     :reading(Feedback { run: number, sequence, verdict, time, reading, interventions }) => {
       "READING run={number} seq={sequence} command={verdict.name} t={milliseconds(time)} "
@@ -102,11 +113,8 @@ pub fn format(reply: Reply) -> Text {
     :ended(number, ending) => "ENDED run={number} why={ending.name}\n"
     :saved(first, last) => "SAVED first={first} last={last}\n"
     :none_saved => "SAVED none\n"
+    :page(number, record, from_line) => pages.page(number, record, from_line)
   }
 }
 
 pub fn refusal(reason: Refusal) -> Text { "ERR {reason.name}\n" }
-
-fn format_link(link: Link) -> Text { "delay={link.delay_ms} loss={link.loss}" }
-
-fn milliseconds(ticks: Ticks) -> Int { ticks * cart.tick_ms }

@@ -11,6 +11,8 @@ pub const ticks_per_sample = 50 / cart.tick_ms
 
 pub type Ticks = Int where 0 <= it <= run_ticks
 
+pub fn milliseconds(ticks: Ticks) -> Int { ticks * cart.tick_ms }
+
 // One unbroken spell of the guardian's control.
 pub data Intervention {
   start: Ticks,

@@ -126,6 +126,24 @@ test "a ninth address logs out the first, and a run carries on from a new addres
   })
 }
 
+test "a student who floods the server is slowed down, and nobody else is" {
+  with_server(() => {
+    ann = log_in("ann")
+    bob = log_in("bob")
+    wait(1s)
+    since = checkpoint()
+    replies = tasks.map_index(250, _ => ann.ask("RUNS"))
+    served = replies.count(reply => reply == "SAVED none")
+    refilled = (checkpoint().at - since.at) / 5
+    expect 200 <= served <= 200 + refilled < 250
+    expect replies.count(reply => reply == "ERR slow_down") == 250 - served
+    expect bob.ask("RUNS") == "SAVED none"
+
+    wait(5ms)
+    expect ann.ask("RUNS") == "SAVED none"
+  })
+}
+
 // ## Driving
 
 test "the rig waits for the first command, and then runs in real time for a minute" {

@@ -6,9 +6,13 @@ import tasks
 import server/auth
 import server/auth_throttle
 import server/config
+import server/rate
 import ./actions
 import ./protocol { Refusal, Reply }
 import ./sessions { Logins }
+
+// This is twice the rig's tick rate, so no useful controller meets it.
+const pace = rate.Rate { name: "requests", n: 200, per: 1s, burst: 200 }
 
 data Datagram { sender: net.Peer, bytes: List<u8> }
 
@@ -16,6 +20,9 @@ data Datagram { sender: net.Peer, bytes: List<u8> }
 // failed.
 pub fn serve(socket: net.Socket, roster: config.Tokens) -> Bool {
   tasks.workers<Datagram>(
+    // Delayed commands wait in their tasks, and mustn't make anyone else wait for a free one. Only
+    // a student's request ever waits, and never for long, so their pace limits how many there are.
+    max_tasks: tasks.unlimited,
     limits: tasks.request_limits,
     () => next_datagram(socket),
     datagram => handle(socket, roster, datagram),
@@ -49,6 +56,7 @@ fn answer(roster: config.Tokens, datagram: Datagram) -> Reply? fails Refusal {
   match protocol.parse(datagram.bytes) else fail :syntax {
     :log_in(token) => {
       student = owner_of_token(roster, token, datagram.sender)
+      check_pace(student)
       new_key = codec.hex(Random.bytes(16))
       :welcome(
         shared_state.change(Logins, (all, _) => all.log_in(student, datagram.sender, new_key))
@@ -57,9 +65,14 @@ fn answer(roster: config.Tokens, datagram: Datagram) -> Reply? fails Refusal {
     :in_session(key, action) => {
       student =
         shared_state.read(Logins, all => all.student(key, datagram.sender)) else fail :bad_key
+      check_pace(student)
       actions.perform(student, action)
     }
   }
+}
+
+fn check_pace(student: Str) fails Refusal {
+  if not rate.spend(pace, student, 1) { fail :slow_down }
 }
 
 fn owner_of_token(roster: config.Tokens, token: Str, sender: net.Peer) -> Text fails Refusal {

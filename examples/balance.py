@@ -1,0 +1,102 @@
+#!/usr/bin/env python3
+"""A starting point for students: balances the pole for one run, and prints its trace.
+
+    balance.py HOST:PORT TOKEN SECONDS [delay=MS] [loss=PERCENT]
+"""
+import socket
+import sys
+import time
+
+PERIOD = 0.02  # seconds between commands
+MAX_PUSH = 10000
+
+
+def fields(line):
+    return dict(word.split("=") for word in line.split() if "=" in word)
+
+
+def receive(lab, deadline):
+    """Yields the datagrams that arrive before the deadline."""
+    while (left := deadline - time.monotonic()) > 0:
+        lab.settimeout(left)
+        try:
+            yield lab.recv(2048).decode()
+        except socket.timeout:
+            return
+
+
+def ask(lab, request, expected):
+    """Repeats a request until its reply comes. Every request is safe to repeat."""
+    reply = "no reply"
+    for _ in range(10):
+        lab.send(request.encode())
+        for reply in receive(lab, time.monotonic() + 0.5):
+            if reply.startswith(expected):
+                return reply
+    sys.exit(f"{request.split()[0]} failed: {reply.strip()}")
+
+
+class Controller:
+    """State feedback, with the two speeds estimated from the coarse readings."""
+
+    def __init__(self):
+        self.last = None
+        self.speed = self.spin = 0.0
+        self.push = 0
+
+    def update(self, t, position, angle):
+        if self.last:
+            last_t, last_position, last_angle = self.last
+            if t <= last_t:
+                return
+            seconds = (t - last_t) / 1000
+            self.speed = (self.speed + (position - last_position) / seconds) / 2
+            self.spin = (self.spin + (angle - last_angle) / seconds) / 2
+        self.last = t, position, angle
+        push = 22 * angle + 7 * self.spin + 0.6 * position + 1.4 * self.speed
+        self.push = round(max(-MAX_PUSH, min(MAX_PUSH, push)))
+
+
+def drive(lab, key, run, seconds):
+    controller = Controller()
+    start = time.monotonic()
+    for seq in range(1, round(seconds / PERIOD) + 1):
+        lab.send(f"DRIVE {key} {run} {seq} {controller.push}".encode())
+        for reply in receive(lab, start + seq * PERIOD):
+            if reply.startswith("ENDED"):
+                return
+            if reply.startswith("READING"):
+                seen = fields(reply)
+                controller.update(int(seen["t"]), int(seen["position"]), int(seen["angle"]))
+
+
+def print_trace(lab, key, run):
+    at, lines = 0, 1
+    while at < lines:
+        page = ask(lab, f"TRACE {key} {run} {at}", f"PAGE run={run} from={at} ")
+        heading, body = page.split("\n", 1)
+        print(body, end="")
+        at, lines = int(fields(heading)["next"]), int(fields(heading)["lines"])
+
+
+def main(address, token, seconds, *options):
+    host, port = address.rsplit(":", 1)
+    lab = socket.socket(socket.AF_INET, socket.SOCK_DGRAM)
+    lab.connect((host, int(port)))
+    key = ask(lab, f"LOGIN {token}", "WELCOME").split()[1]
+
+    # BUSY means that an earlier controller left its run going.
+    start = " ".join(["START", key, *options])
+    while (reply := ask(lab, start, ("STARTED", "BUSY"))).startswith("BUSY"):
+        ask(lab, f"STOP {key} {fields(reply)['run']}", "ENDED")
+
+    run = fields(reply)["run"]
+    drive(lab, key, run, float(seconds))
+    ask(lab, f"STOP {key} {run}", "ENDED")
+    print_trace(lab, key, run)
+
+
+if __name__ == "__main__":
+    if len(sys.argv) < 4:
+        sys.exit(__doc__)
+    main(*sys.argv[1:])

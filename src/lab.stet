@@ -79,8 +79,8 @@ fn Lab.bench_to_edit(edit self, student: Str, number: RunNumber) -> edit Bench f
 
 // ## Saving
 
-pub fn Lab.students_with_unsaved_runs(self) -> List<Text> {
-  @benches.keys_where((_, bench) => bench.run.phase is not :waiting and not bench.is_saved)
+pub fn Lab.students_to_save(self, now: MonotonicTime) -> List<Text> {
+  @benches.keys_where((_, bench) => bench.run.has_ended_by(now) and not bench.is_saved)
 }
 
 // Returns the student's run if it has ended by `now` and isn't saved yet.

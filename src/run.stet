@@ -26,6 +26,19 @@ pub spec fn takeovers(before: Rig, after: Rig) -> Int {
 
 pub fn new(tilt: Angle) -> Run { Run { rig: rig.new(tilt), trace: trace.new() } }
 
+// Whether the run is over at `now`, even if it hasn't been caught up that far.
+pub fn Run.has_ended_by(self, now: MonotonicTime) -> Bool {
+  match @phase {
+    :waiting => false
+    :running(since) => ticks_between(since, now) >= run_ticks
+    :ended(_) => true
+  }
+}
+
+fn ticks_between(start: MonotonicTime, end: MonotonicTime) -> Int {
+  (end - start).ms() / cart.tick_ms
+}
+
 // Simulates every whole tick up to `now`. Nobody can see a rig between requests, so doing this when
 // one arrives gives the same result as ticking all along.
 pub fn Run.catch_up(edit self, now: MonotonicTime) {
@@ -33,7 +46,7 @@ pub fn Run.catch_up(edit self, now: MonotonicTime) {
   claim if old @phase is :ended(_) { identical(self, old self) }
 
   :running(since) = @phase else return
-  ticks_due = (now - since).ms() / cart.tick_ms
+  ticks_due = ticks_between(since, now)
   while @phase is not :ended(_) and @trace.elapsed < ticks_due { @tick() }
 }
 

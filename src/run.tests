@@ -14,6 +14,7 @@ test "the clock starts at the first command, and stops a minute later" {
   expect run.drive(1, 0, start + 1h) is :applied
   run.catch_up(start + 1h + 59_999ms)
   expect run.trace.elapsed == 5999 and run.phase is :running(_)
+  expect not run.has_ended_by(start + 1h + 59_999ms) and run.has_ended_by(start + 1h + 1m)
   run.end(:stopped, start + 24h * 365)
   expect run.trace.elapsed == 6000 and run.phase == :ended(:time_up)
   expect run.trace.samples.size == 1200

@@ -35,7 +35,7 @@ pub fn end_and_save_all() -> Bool {
 }
 
 fn save_all_ended() -> Bool {
-  students = shared_state.read(Benches, all => all.students_with_unsaved_runs())
+  students = shared_state.read(Benches, all => all.students_to_save(Clock.monotonic()))
   tasks
     .map(students, student => tasks.isolated(() => save_if_ended(student)) catch stop {
       Log.line("saving a run was stopped: {stop}")

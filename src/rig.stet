@@ -55,6 +55,7 @@ pub fn Rig.tick(edit self) -> Push {
 
   // The motor either brakes or obeys the newest command.
   claim @cart.velocity == old @cart.velocity + result
+  claim @cart.position == old @cart.position + @cart.velocity
   claim if @is_guardian_driving {
     @cart.velocity == slowed(old @cart.velocity)
   } else {

@@ -20,7 +20,7 @@ pub fn perform(student: Str, action: Action) -> Reply? fails Refusal {
 }
 
 fn start(student: Str, link: Link) -> Reply fails Refusal {
-  if not saving.save_if_ended(student) { fail :not_saved }
+  if not saving.wait_for_save(student) { fail :not_saved }
   first_number = database.state().next_number(student)
   tilt = random_tilt()
   shared_state.change(Benches, (all, _) => all.start(student, link, tilt, first_number))
@@ -38,7 +38,7 @@ fn drive(student: Str, number: RunNumber, command: Command) -> Reply? fails Refu
 // Replies once the run is on disk.
 fn stop(student: Str, number: RunNumber) -> Reply fails Refusal {
   reply = shared_state.change(Benches, (all, _) => all.stop(student, number, Clock.monotonic()))
-  if not saving.save_if_ended(student) { fail :not_saved }
+  if not saving.wait_for_save(student) { fail :not_saved }
   reply
 }
 
@@ -50,7 +50,7 @@ fn list_runs(student: Str) -> Reply {
 // Only a run that's on disk is shown, so what a student has seen can't be lost.
 fn fetch_trace(student: Str, number: RunNumber, from_line: Size) -> Reply fails Refusal {
   is_on_bench = shared_state.read(Benches, all => all.link(student, number)) is not none
-  if is_on_bench and not saving.save_if_ended(student) { fail :not_saved }
+  if is_on_bench and not saving.wait_for_save(student) { fail :not_saved }
   if database.state().record(student, number) is some(record) {
     return :page(number, record, from_line)
   }

@@ -79,25 +79,25 @@ fn Lab.bench_to_edit(edit self, student: Str, number: RunNumber) -> edit Bench f
 
 // ## Saving
 
-pub fn Lab.students_to_save(self, now: MonotonicTime) -> List<Text> {
-  @benches.keys_where((_, bench) => bench.run.has_ended_by(now) and not bench.is_saved)
+fn Bench.needs_saving(self, now: MonotonicTime) -> Bool { @run.has_ended_by(now) and not @is_saved }
+
+pub fn Lab.needs_saving(self, student: Str, now: MonotonicTime) -> Bool {
+  @benches.get(student) is some(bench) and bench.needs_saving(now)
 }
 
-// Returns the student's run if it has ended by `now` and isn't saved yet.
-pub fn Lab.to_save(edit self, student: Str, now: MonotonicTime) -> (RunNumber, Record)? {
-  edit bench = @benches.get_to_edit(student) else return none
-  if bench.is_saved { return none }
+pub fn Lab.students_to_save(self, now: MonotonicTime) -> List<Text> {
+  @benches.keys_where((_, bench) => bench.needs_saving(now))
+}
+
+// This is for a student whose run needs saving. That run keeps the bench until `mark_saved`.
+pub fn Lab.finished_run(edit self, student: Str, now: MonotonicTime) -> (RunNumber, Record) {
+  edit bench = @benches.at_to_edit(student)
   bench.run.catch_up(now)
-  :ended(ending) = bench.run.phase else return none
+  :ended(ending) = bench.run.phase else panic("a run that needs saving has ended")
   (bench.number, Record { link: bench.link, ending, trace: bench.run.trace })
 }
 
-// Two tasks may save the same run, and the student may have begun another before the second is
-// done.
-pub fn Lab.mark_saved(edit self, student: Str, number: RunNumber) {
-  edit bench = @benches.at_to_edit(student)
-  if bench.number == number { bench.is_saved = true }
-}
+pub fn Lab.mark_saved(edit self, student: Str) { @benches.at_to_edit(student).is_saved = true }
 
 pub fn Lab.end_all(edit self, ending: Ending, now: MonotonicTime) {
   for student in @benches.keys() { @benches.at_to_edit(student).run.end(ending, now) }

@@ -1,7 +1,8 @@
 // The bad network that a student can ask for, between their controller and the rig.
 import tasks
 
-// Nothing can balance this pole through half a second, and each delayed datagram takes memory.
+// Each delayed datagram takes memory. Half a second is most of the time that the pole takes to
+// fall.
 pub type DelayMs = Int where 0 <= it <= 500
 pub type Percent = Int where 0 <= it <= 100
 

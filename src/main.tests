@@ -19,7 +19,7 @@ fn with_server(scenario: fn()) {
 }
 
 // Sends a datagram from the named socket, unless it's empty, and returns the next one to arrive.
-fn send(socket: Str, text: Str, limit: Duration = 1s) -> Text {
+fn send(socket: Str, text: Str, limit: Duration = 2s) -> Text {
   udp_connect_to(socket, 8090)
   write_bytes(socket, text, limit).bytes().utf8_lossy().trim_suffix("\n")
 }
@@ -391,6 +391,36 @@ test "while the disk is full, others drive on, and a finished run waits to be sa
   })
 }
 
+test "a disk that stalls holds up no motor commands, and requests don't pile up behind it" {
+  with_server(() => {
+    ann = log_in("ann")
+    bob = log_in("bob")
+    _ = ann.ask("START")
+    _ = bob.ask("START")
+    set_disk_fault(:slow(8s))
+    for _ in 0..3 { expect ann.ask("STOP", "1") == "ERR not_saved" }
+    expect bob.ask("DRIVE", "1 1 0").starts_with("READING")
+
+    set_disk_fault(:ok)
+    wait(20s)
+    expect ann.ask("STOP", "1") == "ENDED run=1 why=stopped"
+  })
+}
+
+test "a student's 201st run replaces their first" {
+  with_server(() => {
+    ann = log_in("ann")
+    for run in 1..=201 {
+      wait(10ms)
+      _ = ann.ask("START")
+      expect ann.ask("STOP", "{run}") == "ENDED run={run} why=stopped"
+    }
+
+    expect ann.ask("RUNS") == "SAVED first=2 last=201"
+    expect ann.ask("TRACE", "1") == "ERR no_run"
+  })
+}
+
 test "STOPs and STARTs that cross save the run once, and don't lose the next" {
   with_server(() => {
     clients = List.filled_by(4, i => Client { socket: "s{i}", key: log_in_from("s{i}", "ann") })
@@ -420,5 +450,15 @@ test "the server stops promptly when it's told to, and saves the runs in progres
 
     start([])
     expect field(log_in("ann").ask("TRACE", "1"), "why") == "shutdown"
+  })
+}
+
+test "a shutdown that can't save a run says so in its exit code" {
+  with_server(() => {
+    _ = log_in("ann").ask("START")
+    set_disk_fault(:full)
+    since = checkpoint()
+    send_sigterm()
+    expect since.exit_codes() == [1]
   })
 }

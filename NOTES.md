@@ -19,3 +19,19 @@ SPEC.md is a short brief, so these are decisions that the course's owner may wan
 4. Time under the guardian's control never counts toward my score.
 5. Nobody else can drive my rig, stop my run or read my traces.
 6. A trace that I've been shown doesn't change, and a restart or a crash doesn't lose it.
+
+## Other rules
+- A student has one run at a time. START with the same options as a run that hasn't had a command
+  yet returns that run, and such a run waits for as long as it takes.
+- A command that was replaced by braking has still used up its sequence number. Number 0 is stale.
+- Of several new commands in one tick, the last one drives. So an intervention can last 0 ms.
+- The guardian's time includes holding a stopped cart still, until a new command is applied.
+- A pole that swings through upright scores for the ticks that it's there.
+- A student's newest 200 runs are kept. That's the only way in which rule 6 lets a trace go.
+- A shutdown ends and saves the runs in progress. A crash loses any run that isn't on disk yet, and
+  its number is used again.
+- While a student's finished run can't be saved, they can't start another.
+- A student can be logged in from 8 addresses, and a ninth logs out the first. They all share the
+  student's run and pace.
+- A datagram that's too long or doesn't begin with a verb gets no reply. Nor does one whose refusal
+  would be longer than itself, so that a forged sender can't be used to flood someone.

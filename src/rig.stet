@@ -62,6 +62,9 @@ pub fn Rig.tick(edit self) -> Push {
     result == @newest.push
   }
 
+  // The pole feels what the cart really did, and so never a command that was replaced by braking.
+  claim identical(@pole, swung(old @pole, result))
+
   claim @newest == old @newest
 
   push = if not @is_guardian_driving and @cart.after_push(@newest.push) is some(next) {
@@ -74,6 +77,12 @@ pub fn Rig.tick(edit self) -> Push {
 
   @pole.swing(push)
   push
+}
+
+// `Pole.swing` in a form that a claim can call.
+fn swung(take hinged: Pole, push: Push) -> Pole {
+  hinged.swing(push)
+  hinged
 }
 
 // ## Sensors

@@ -35,6 +35,18 @@ test "only a new command that leaves room takes the motor back" {
   expect not rig.is_guardian_driving
 }
 
+test "the pole feels the braking, whichever command it replaced" {
+  var rig = new(0)
+  _ = rig.accept(Command { sequence: 1, push: cart.max_push })
+  while not rig.is_guardian_driving { _ = rig.tick() }
+
+  var expected = copy rig.pole
+  expect rig.accept(Command { sequence: 2, push: each(5000, cart.max_push) }) is :braking
+  rig.tick_for(10)
+  for _ in 0..10 { expected.swing(-cart.max_push) }
+  expect rig.pole == expected
+}
+
 test "readings are rounded to the nearest 5" {
   expect [2, 3, -2, -3, 3142].map(tilt => Int(new(tilt).read().angle)) == [0, 5, 0, -5, 3140]
 

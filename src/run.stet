@@ -17,11 +17,36 @@ pub type Run {
   pub readonly phase: Phase = :waiting,
 }
   // Whenever the guardian is driving, the trace has an intervention to show for it.
-  claim if @rig.is_guardian_driving { not @trace.interventions.is_empty() }
+  // It reaches up to the present.
+  claim if @rig.is_guardian_driving {
+    @trace.interventions.last() is some(last) and last.start + last.length == @trace.elapsed
+  }
   claim @trace.elapsed < run_ticks or @phase is :ended(_)
 
 pub spec fn takeovers(before: Rig, after: Rig) -> Int {
   if after.is_guardian_driving and not before.is_guardian_driving { 1 } else { 0 }
+}
+
+// Whether the guardian's latest spell, and nothing else in the list, has gained this many ticks and
+// replaced commands. If it has only just taken over, that spell is a new one, which starts then and
+// names the newest command.
+pub spec fn records_spell(before: Run, after: Run, ticks: Int, replaced: Int) -> Bool {
+  (was, now) = (before.trace.interventions, after.trace.interventions)
+  last = now.last() else return false
+  if before.rig.is_guardian_driving {
+    ongoing = was.last() else return false
+    now[..now.size - 1] == was[..was.size - 1]
+      and last.start == ongoing.start
+      and last.cause == ongoing.cause
+      and last.length == ongoing.length + ticks
+      and last.replaced == ongoing.replaced + replaced
+  } else {
+    now[..now.size - 1] == was
+      and last.start == before.trace.elapsed
+      and last.cause == after.rig.newest
+      and last.length == ticks
+      and last.replaced == replaced
+  }
 }
 
 pub fn new(tilt: Angle) -> Run { Run { rig: rig.new(tilt), trace: trace.new() } }
@@ -66,8 +91,13 @@ fn Run.tick(edit self) {
       and @trace.effort == old @trace.effort + @rig.newest.push.abs()
   }
 
-  // A takeover is always recorded.
+  // A takeover is always recorded, with its time and the command that was cut off.
   claim @trace.interventions.size == old @trace.interventions.size + takeovers(old @rig, @rig)
+  claim if @rig.is_guardian_driving {
+    records_spell(old self, self, ticks: 1, replaced: 0)
+  } else {
+    @trace.interventions == old @trace.interventions
+  }
 
   was_guardian_driving = @rig.is_guardian_driving
   push = @rig.tick()
@@ -105,7 +135,19 @@ pub fn Run.accept(edit self, command: Command, now: MonotonicTime) -> Verdict {
   }
 
   claim @trace.interventions.size == old @trace.interventions.size + takeovers(old @rig, @rig)
-  claim @trace.balanced == old @trace.balanced
+  claim if result is :braking {
+    records_spell(old self, self, ticks: 0, replaced: 1)
+  } else {
+    @trace.interventions == old @trace.interventions
+  }
+
+  // A command with room to spare takes the motor back.
+  claim if result is :applied { not @rig.is_guardian_driving }
+
+  // No time passes, so nothing moves or scores.
+  claim @trace.balanced == old @trace.balanced and @trace.effort == old @trace.effort
+  claim @trace.elapsed == old @trace.elapsed
+  claim @rig.cart == old @rig.cart and identical(@rig.pole, old @rig.pole)
 
   was_guardian_driving = @rig.is_guardian_driving
   verdict = @rig.accept(command)

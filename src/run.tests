@@ -53,6 +53,19 @@ test "the guardian's time doesn't score, even while the pole is still balanced" 
   expect run.trace.interventions == [Intervention { start: takeover, cause, length: 4 }]
 }
 
+// After 34 ticks at full power there's room to brake, but none for another push.
+test "an intervention that begins as a command arrives names that command" {
+  start = Clock.monotonic()
+  var run = new(0)
+  _ = run.drive(1, 10_000, start)
+  expect run.drive(5, 7000, start + 340ms) is :braking
+  expect run.drive(6, 8000, start + 360ms) is :braking
+  expect run.drive(7, -10_000, start + 370ms) is :applied
+
+  cause = Command { sequence: 5, push: 7000 }
+  expect run.trace.interventions == [Intervention { start: 34, cause, length: 3, replaced: 2 }]
+}
+
 type Step { wait_ms: u8, sequence_change: Int where -2 <= it <= 5, push: cart.Push }
 
 test "the trace accounts for every verdict, and ignores stale commands" (steps: List<Step>) {

@@ -453,6 +453,25 @@ test "the server stops promptly when it's told to, and saves the runs in progres
   })
 }
 
+test "a shutdown saves the time since each run's last command" {
+  with_server(() => {
+    clients = [log_in("ann"), log_in("bob")]
+    for client in clients { _ = client.ask("START") }
+    for client in clients {
+      _ = client.ask("DRIVE", "1 1 10000")
+      wait(1s)
+    }
+
+    send_sigterm()
+    start([])
+    for (student, ms) in [("ann", 2000), ("bob", 1000)] {
+      summary = log_in(student).trace(1)[0]
+      expect summary.starts_with("summary why=shutdown ms={ms} ")
+      expect number(summary, "guardian_ms") == ms - 340
+    }
+  })
+}
+
 test "a shutdown that can't save a run says so in its exit code" {
   with_server(() => {
     _ = log_in("ann").ask("START")

@@ -49,10 +49,19 @@ pub spec fn records_spell(before: Run, after: Run, ticks: Int, replaced: Int) ->
   }
 }
 
+// How many ticks a run should have had by `now`: one for every whole 10 ms since its first command,
+// up to a minute. It never goes back, and stands still once it has ended.
+pub spec fn ticks_by(run: Run, now: MonotonicTime) -> Int {
+  :running(since) = run.phase else return run.trace.elapsed
+  max(min((now - since).ms() / 10, 6000), run.trace.elapsed)
+}
+
 pub fn new(tilt: Angle) -> Run { Run { rig: rig.new(tilt), trace: trace.new() } }
 
 // Whether the run is over at `now`, even if it hasn't been caught up that far.
 pub fn Run.has_ended_by(self, now: MonotonicTime) -> Bool {
+  claim result == (@phase is :ended(_) or ticks_by(self, now) == 6000)
+
   match @phase {
     :waiting => false
     :running(since) => ticks_between(since, now) >= run_ticks
@@ -68,11 +77,31 @@ fn ticks_between(start: MonotonicTime, end: MonotonicTime) -> Int {
 // one arrives gives the same result as ticking all along.
 pub fn Run.catch_up(edit self, now: MonotonicTime) {
   claim @rig.newest == old @rig.newest
-  claim if old @phase is :ended(_) { identical(self, old self) }
+  claim if old @phase is not :running(_) { identical(self, old self) }
+
+  // The run keeps real time, and only a full minute ends it.
+  claim @trace.elapsed == ticks_by(old self, now)
+  claim @phase
+    == if old @phase is :running(_) and @trace.elapsed == 6000 {
+      Phase.ended(:time_up)
+    } else {
+      old @phase
+    }
+
+  // A student who has lost the motor can't gain anything by waiting.
+  claim if old @rig.is_guardian_driving {
+    @rig.is_guardian_driving and @trace.balanced == old @trace.balanced
+  }
 
   :running(since) = @phase else return
   ticks_due = ticks_between(since, now)
   while @phase is not :ended(_) and @trace.elapsed < ticks_due { @tick() }
+}
+
+// `catch_up` in a form that a claim can call.
+pub fn caught_up(take run: Run, now: MonotonicTime) -> Run {
+  run.catch_up(now)
+  run
 }
 
 fn Run.tick(edit self) {
@@ -144,6 +173,10 @@ pub fn Run.accept(edit self, command: Command, now: MonotonicTime) -> Verdict {
   // A command with room to spare takes the motor back.
   claim if result is :applied { not @rig.is_guardian_driving }
 
+  // The first command starts the clock, and no later one resets it.
+  claim @phase
+    == if old @phase is :waiting and result is not :stale { Phase.running(now) } else { old @phase }
+
   // No time passes, so nothing moves or scores.
   claim @trace.balanced == old @trace.balanced and @trace.effort == old @trace.effort
   claim @trace.elapsed == old @trace.elapsed
@@ -163,6 +196,11 @@ pub fn Run.accept(edit self, command: Command, now: MonotonicTime) -> Verdict {
 // Ends the run at `now`, unless it has ended already, and returns what ended it.
 pub fn Run.end(edit self, ending: Ending, now: MonotonicTime) -> ignorable Ending {
   claim @phase == :ended(result)
+
+  // Whatever ends it, the trace runs right up to that moment.
+  claim identical(@trace, caught_up(old self, now).trace)
+  claim @trace.elapsed == ticks_by(old self, now)
+  claim result == if caught_up(old self, now).phase is :ended(earlier) { earlier } else { ending }
 
   @catch_up(now)
   if @phase is :ended(earlier) { return earlier }

@@ -1,11 +1,12 @@
 // The state that requests share: a bench for each student, which holds their latest run.
 import shared_state { SharedState, Table, Visitor }
 import ./archive { Record, RunNumber }
+import ./cart
 import ./link { Link }
 import ./pole { Angle }
-import ./protocol { Refusal, Reply }
+import ./protocol { Feedback, Refusal, Reply }
 import ./rig { Command }
-import ./run { Ending, Run }
+import ./run { Ending, Run, caught_up, offered }
 
 pub shared port Benches = SharedState<Lab>
 
@@ -42,6 +43,23 @@ pub fn Lab.link(self, student: Str, number: RunNumber) -> Link? {
   if bench.number == number { bench.link } else { none }
 }
 
+// Whether this reading tells the truth about a command, given the run before and after it.
+spec fn reports(feedback: Feedback, command: Command, before: Run, after: Run) -> Bool {
+  is_new = command.sequence > before.rig.newest.sequence
+  has_room = cart.leaves_room(before.rig.cart, command.push)
+  is_verdict_true = match feedback.verdict {
+    :stale => not is_new and identical(after, before)
+    :applied => is_new and has_room and not after.rig.is_guardian_driving
+    :braking => is_new and not has_room and after.rig.is_guardian_driving
+  }
+
+  is_verdict_true
+    and feedback.sequence == command.sequence
+    and feedback.time == after.trace.elapsed
+    and feedback.reading == after.rig.read()
+    and feedback.interventions == after.trace.interventions.size
+}
+
 pub fn Lab.drive(
   edit self,
   student: Str,
@@ -49,12 +67,32 @@ pub fn Lab.drive(
   command: Command,
   now: MonotonicTime,
 ) -> Reply fails Refusal {
+  // A command is refused exactly if it isn't for the student's latest run.
+  claim fails == (old @link(student, number) is none)
+
+  // The rig is brought up to the present and offered the command, even a stale one, and the reply
+  // says how it then stands.
+  claim if succeeds {
+    was = (old @benches).at(student)
+    bench = @benches.at(student)
+    present = caught_up(was.run, now)
+    identical(bench, Bench { ..was, run: bench.run })
+      and if present.phase is :ended(ending) {
+        result == :ended(number, ending) and identical(bench.run, present)
+      } else {
+        identical(bench.run, offered(present, command, now))
+          and result is :reading(feedback)
+          and feedback.run == number
+          and reports(feedback, command, present, bench.run)
+      }
+  }
+
   edit bench = @bench_to_edit(student, number)
   bench.run.catch_up(now)
   if bench.run.phase is :ended(ending) { return :ended(number, ending) }
 
   verdict = bench.run.accept(command, now)
-  :reading(protocol.Feedback {
+  :reading(Feedback {
     run: number,
     sequence: command.sequence,
     verdict,

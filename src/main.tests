@@ -194,6 +194,34 @@ test "an old or repeated sequence number is answered, but doesn't move the cart"
   })
 }
 
+test "a stale command's reading has its own number, and shows the rig as it is now" {
+  with_server(() => {
+    ann = log_in("ann")
+    _ = ann.ask("START")
+    _ = ann.ask("DRIVE", "1 7 1000")
+    wait(1s)
+    expect ann.ask("DRIVE", "1 3 -10000")
+      .starts_with("READING run=1 seq=3 command=stale t=1000 position=505 ")
+
+    // It even tells of a takeover that came after the last new command.
+    wait(1s)
+    expect number(ann.ask("DRIVE", "1 7 -10000"), "interventions") == 1
+  })
+}
+
+test "a reading counts every takeover so far" {
+  with_server(() => {
+    ann = log_in("ann")
+    _ = ann.ask("START")
+    for takeovers in 0..5 {
+      push = if takeovers % 2 == 0 { 10_000 } else { -10_000 }
+      reply = ann.ask("DRIVE", "1 {takeovers + 1} {push}")
+      expect field(reply, "command") == "applied" and number(reply, "interventions") == takeovers
+      wait(2s)
+    }
+  })
+}
+
 test "a command that would crash the cart is replaced by braking, and reported" {
   with_server(() => {
     ann = log_in("ann")

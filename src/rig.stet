@@ -95,6 +95,10 @@ const angle_step = 5     // mrad
 pub data Reading { position: i16, angle: i16 }
 
 pub fn Rig.read(self) -> Reading {
+  // Each is the nearest multiple of 5.
+  claim result.position % 5 == 0 and (result.position * 10_000 - @cart.position).abs() <= 25_000
+  claim result.angle % 5 == 0 and (result.angle - @pole.milliradians()).abs() <= 2
+
   Reading {
     position: i16(nearest_step(@cart.position, position_step * cart.units_per_mm) * position_step),
     angle: i16(nearest_step(@pole.milliradians(), angle_step) * angle_step),

@@ -193,6 +193,14 @@ pub fn Run.accept(edit self, command: Command, now: MonotonicTime) -> Verdict {
   verdict
 }
 
+// `accept` in a form that a claim can call.
+pub fn offered(take run: Run, command: Command, now: MonotonicTime) -> Run {
+  require run.phase is not :ended(_)
+
+  _ = run.accept(command, now)
+  run
+}
+
 // Ends the run at `now`, unless it has ended already, and returns what ended it.
 pub fn Run.end(edit self, ending: Ending, now: MonotonicTime) -> ignorable Ending {
   claim @phase == :ended(result)

@@ -13,11 +13,58 @@ pub fn line_count(record: Record) -> Int {
   1 + record.trace.interventions.size + record.trace.samples.size
 }
 
+// The summary as README.md gives it. A tick is 10 ms.
+spec fn summary_text(record: Record) -> [u8] {
+  (whole, spells) = (record.trace, record.trace.interventions)
+  "summary why={record.ending.name} ms={whole.elapsed * 10} balance_ms={whole.balanced * 10} "
+    + "guardian_ms={spells.sum(spell => spell.length) * 10} effort={whole.effort / 100} "
+    + "interventions={spells.size} delay={record.link.delay_ms} loss={record.link.loss}\n"
+}
+
+spec fn line_text(record: Record, index: Int) -> [u8] {
+  if index == 0 { return summary_text(record) }
+  if record.trace.interventions.get(index - 1) is some(spell) {
+    return "intervention t={spell.start * 10} ms={spell.length * 10} seq={spell.cause.sequence} "
+      + "push={spell.cause.push} replaced={spell.replaced}\n"
+  }
+
+  nth = index - record.trace.interventions.size
+  sample = record.trace.samples.get(nth - 1) else return ""
+  driver = if sample.is_guardian_driving { "guardian" } else { "student" }
+  "sample {nth * 50} {sample.reading.position} {sample.reading.angle} {sample.push} {driver}\n"
+}
+
+spec fn lines_text(record: Record, from: Int, next: Int) -> [u8] {
+  decreases next - from
+
+  if next <= from {
+    ""
+  } else {
+    lines_text(record, from, next - 1) + line_text(record, next - 1)
+  }
+}
+
+// Whether this text has the lines from `from` up to the `next` that its heading gives. That's at
+// least one unless there are none left, so a student who keeps asking gets them all.
+pub spec fn is_page(text: [u8], number: Int, record: Record, from: Int) -> Bool {
+  lines = 1 + record.trace.interventions.size + record.trace.samples.size
+  any next in from..=max(from, lines) {
+    (next > from or from >= lines)
+      and text
+        == "PAGE run={number} from={from} next={next} lines={lines}\n"
+          + lines_text(record, from, next)
+  }
+}
+
 // Returns as many lines as fit, starting at `from`, under a heading that says where to go on.
 pub fn page(number: RunNumber, record: Record, from: Size) -> Text {
+  claim is_page(result, number, record, from)
+
   lines = line_count(record)
   var body = "", next = from
   while next < lines {
+    invariant from <= next <= max(from, lines) and body == lines_text(record, from, next)
+
     text = line(record, next)
     if body.size + text.size > max_body_size { break }
     body.add(text)
@@ -29,6 +76,8 @@ pub fn page(number: RunNumber, record: Record, from: Size) -> Text {
 
 fn line(record: Record, index: Size) -> Text {
   require index < line_count(record)
+  claim result == line_text(record, index)
+  claim result.size <= max_body_size
 
   interventions = record.trace.interventions
   if index == 0 { return summary_line(record) }

@@ -101,7 +101,23 @@ pub type Refusal =
   | no_run     // The student has no such run.
   | not_saved  // The run has ended, but the disk hasn't taken it yet.
 
+// A reading as README.md gives it.
+spec fn reading_text(feedback: Feedback) -> [u8] {
+  verdict = match feedback.verdict {
+    :applied => "applied"
+    :braking => "braking"
+    :stale => "stale"
+  }
+
+  "READING run={feedback.run} seq={feedback.sequence} command={verdict} t={feedback.time * 10} "
+    + "position={feedback.reading.position} angle={feedback.reading.angle} "
+    + "interventions={feedback.interventions}\n"
+}
+
 pub fn format(reply: Reply) -> Text {
+  claim if reply is :reading(feedback) { result == reading_text(feedback) }
+  claim if reply is :page(number, record, from) { pages.is_page(result, number, record, from) }
+
   match reply {
     :welcome(key) => "WELCOME {key}\n"
     :started(number, link) => "STARTED run={number} {link.describe()}\n"

@@ -18,6 +18,12 @@ fn Lab.visit_tables(edit self, edit visitor: Visitor) { @benches.visit(edit visi
 
 pub fn new() -> SharedState<Lab> { shared_state.new(Lab {}, Lab.visit_tables) }
 
+spec fn leaves_others_alone(before: Lab, after: Lab, student: Str) -> Bool {
+  every other: Text {
+    other == student or identical(after.benches.get(other), before.benches.get(other))
+  }
+}
+
 // Sets up the student's next run. A late or repeated START never disturbs the one on the bench.
 // `first_number` is for a student who hasn't had a run since the server started.
 pub fn Lab.start(
@@ -27,6 +33,16 @@ pub fn Lab.start(
   tilt: Angle,
   first_number: RunNumber,
 ) -> Reply {
+  claim leaves_others_alone(old self, self, student)
+
+  // A run keeps its bench until it's on disk, and then a START always succeeds.
+  claim if (old @benches).get(student) is some(was) and not was.is_saved {
+    identical(self, old self)
+      and (result == :busy(was.number) or result == :started(was.number, link))
+  } else {
+    result is :started(started, _) and @link(student, started) == link
+  }
+
   var number = first_number
   if @benches.get(student) is some(bench) {
     if bench.run.phase is :waiting and bench.link == link { return :started(bench.number, link) }
@@ -39,6 +55,9 @@ pub fn Lab.start(
 }
 
 pub fn Lab.link(self, student: Str, number: RunNumber) -> Link? {
+  claim (result is not none) == (@benches.get(student)?.number == number)
+  claim if result is some(link) { link == @benches.at(student).link }
+
   bench = try @benches.get(student)
   if bench.number == number { bench.link } else { none }
 }
@@ -67,6 +86,8 @@ pub fn Lab.drive(
   command: Command,
   now: MonotonicTime,
 ) -> Reply fails Refusal {
+  claim leaves_others_alone(old self, self, student)
+
   // A command is refused exactly if it isn't for the student's latest run.
   claim fails == (old @link(student, number) is none)
 
@@ -104,6 +125,16 @@ pub fn Lab.drive(
 
 pub fn Lab.stop(edit self, student: Str, number: RunNumber, now: MonotonicTime) -> Reply
     fails Refusal {
+  claim leaves_others_alone(old self, self, student)
+  claim fails == (old @link(student, number) is none)
+  claim if succeeds {
+    was = (old @benches).at(student)
+    bench = @benches.at(student)
+    identical(bench, Bench { ..was, run: run.ended(was.run, :stopped, now) })
+      and bench.run.phase is :ended(ending)
+      and result == :ended(number, ending)
+  }
+
   edit bench = @bench_to_edit(student, number)
   :ended(number, bench.run.end(:stopped, now))
 }
@@ -129,13 +160,26 @@ pub fn Lab.students_to_save(self, now: MonotonicTime) -> List<Text> {
 
 // This is for a student whose run needs saving. That run keeps the bench until `mark_saved`.
 pub fn Lab.finished_run(edit self, student: Str, now: MonotonicTime) -> (RunNumber, Record) {
+  claim leaves_others_alone(old self, self, student)
+
+  // What's saved is this student's run, right up to its end.
+  claim (old @benches).get(student) is some(was)
+    and result.0 == was.number
+    and result.1.link == was.link
+    and identical(result.1.trace, caught_up(was.run, now).trace)
+    and caught_up(was.run, now).phase == :ended(result.1.ending)
+
   edit bench = @benches.at_to_edit(student)
   bench.run.catch_up(now)
   :ended(ending) = bench.run.phase else panic("a run that needs saving has ended")
   (bench.number, Record { link: bench.link, ending, trace: bench.run.trace })
 }
 
-pub fn Lab.mark_saved(edit self, student: Str) { @benches.at_to_edit(student).is_saved = true }
+pub fn Lab.mark_saved(edit self, student: Str) {
+  claim leaves_others_alone(old self, self, student)
+
+  @benches.at_to_edit(student).is_saved = true
+}
 
 pub fn Lab.end_all(edit self, ending: Ending, now: MonotonicTime) {
   for student in @benches.keys() { @benches.at_to_edit(student).run.end(ending, now) }

@@ -215,3 +215,9 @@ pub fn Run.end(edit self, ending: Ending, now: MonotonicTime) -> ignorable Endin
   @phase = :ended(ending)
   ending
 }
+
+// `end` in a form that a claim can call.
+pub fn ended(take run: Run, ending: Ending, now: MonotonicTime) -> Run {
+  run.end(ending, now)
+  run
+}

@@ -26,16 +26,30 @@ pub Archive is saved_state.Stored {
       was is none or (now is none and after.runs.has((student, number + kept_runs)))
     })
 
-    tx.guard_rule("a saved run never changes, and only goes to make room", are_kept)
+    kept = tx.keeps_rule("a saved run never changes, and only goes to make room", are_kept)
+    proved require kept
   }
 }
 
 pub fn Archive.record(self, student: Str, number: RunNumber) -> Record? {
+  claim result == @runs.row((student, number))
+
   @runs.get((student, number))
 }
 
 // The student's oldest and newest runs. They have all those in between too.
 pub fn Archive.span(self, student: Str) -> (RunNumber, RunNumber)? {
+  // Both ends are the student's own runs, so it says nothing about anyone else's.
+  claim if result is some((first, last)) {
+    @runs.row((student, first)) is not none and @runs.row((student, last)) is not none
+  }
+
+  claim every number: Int {
+    if @runs.row((student, number)) is not none {
+      result is some((first, last)) and first <= number <= last
+    }
+  }
+
   (_, first) = try @runs.all().under(student).limit(1).keys().first()
   (_, last) = try @runs.all().under(student).reversed().limit(1).keys().first()
   (first, last)
@@ -48,6 +62,14 @@ pub fn Archive.next_number(self, student: Str) -> RunNumber {
 
 // Adding a run again does nothing, so a save whose outcome is unknown can be repeated.
 fn Archive.add(edit self, student: Str, number: RunNumber, record: Record) {
+  // A new run is stored as it was given, and nobody else's runs are touched.
+  claim if number >= old @next_number(student) { @runs.row((student, number)) == record }
+  claim every other: Text {
+    every n: Int {
+      other == student or @runs.row((other, n)) == (old @runs).row((other, n))
+    }
+  }
+
   if number < @next_number(student) { return }
   @runs.insert((student, number), record)
   @runs.remove((student, number - kept_runs))

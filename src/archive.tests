@@ -18,3 +18,27 @@ test "a repeated save changes nothing" {
   archive.add("ann", 1, record(:shutdown))
   expect archive.runs.all().values() == [record(:stopped)]
 }
+
+// Whether the store's rule lets this edit through, when all that's saved is Ann's first run.
+fn is_allowed(make_edit: fn(edit Archive)) -> Bool {
+  var before = Archive {}
+  before.add("ann", 1, record(:stopped))
+
+  var after = copy before, tx = saved_state.fake_tx("", Moment.epoch())
+  make_edit(edit after)
+  saved_state.run_rules(before, after, edit tx)
+  tx.broken_rule is none
+}
+
+test "the store refuses to change a run, or to remove it except for its student's 201st" {
+  expect is_allowed(archive => archive.runs.put(("ann", 2), record(:shutdown)))
+  expect not is_allowed(archive => archive.runs.put(("ann", 1), record(:shutdown)))
+
+  newer = each(("ann", 200), ("ann", 201), ("bob", 201))
+  is_removed = is_allowed(archive => {
+    archive.runs.put(newer, record(:stopped))
+    archive.runs.remove(("ann", 1))
+  })
+
+  expect is_removed == (newer == ("ann", 201))
+}

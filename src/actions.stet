@@ -1,7 +1,7 @@
 // Carries out the requests of a student who has logged in.
 import shared_state
-import ./archive { RunNumber, database }
-import ./lab { Benches }
+import ./archive { Archive, RunNumber, database }
+import ./lab { Benches, Lab }
 import ./link { Link }
 import ./pole { Angle }
 import ./protocol { Action, Refusal, Reply }
@@ -10,6 +10,31 @@ import ./saving
 
 // Returns none if the run's link lost the request or its reply.
 pub fn perform(student: Str, action: Action) -> Reply? fails Refusal {
+  // It does what was asked, and only ever to this student's bench and saved runs.
+  claim before Lab.start(_, who, link, _, _) { who == student and action == :start(link) }
+  claim before Lab.drive(_, who, number, command, _) {
+    who == student and action == :drive(number, command)
+  }
+
+  claim before Lab.stop(_, who, number, _) { who == student and action == :stop(number) }
+  claim before Lab.link(_, who, _) { who == student }
+  claim before Lab.needs_saving(_, who, _) { who == student }
+  claim before Archive.span(_, who) { who == student }
+  claim before Archive.next_number(_, who) { who == student }
+  claim before Archive.record(_, who, _) { who == student }
+
+  // A reading or a trace is passed on just as the lab or the archive gave it.
+  claim if succeeds and action is :drive(_, _) and result is some(reply) {
+    any Lab.drive returned given { identical(given, reply) }
+  }
+
+  claim if succeeds and result is some(:page(number, record, from)) {
+    action == :fetch_trace(number, from)
+      and any Archive.record(_, _, asked) returned some(saved) {
+        asked == number and saved == record
+      }
+  }
+
   match action {
     :start(link) => start(student, link)
     :drive(number, command) => drive(student, number, command)

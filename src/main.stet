@@ -9,11 +9,19 @@ import tasks
 import server/config
 import server/rate
 import server/saved_state
+import ./actions
 import ./archive { database }
 import ./lab { Benches }
 import ./saving
 import ./server
 import ./sessions { Logins }
+
+// The claims on `server.answer` and `actions.perform` keep a student to their own runs. These say
+// that there's no way around them.
+claim never uses actions.perform except [server.answer]
+claim never uses Benches except [actions.perform, saving.keep_saving, saving.end_and_save_all]
+claim never uses archive.Archive.record except [actions.perform]
+claim never uses Udp.reply except [server.handle]
 
 data Options is cli.Cli {
   listen: net.Address,  // where students send their datagrams

@@ -9,7 +9,7 @@ import server/config
 import server/rate
 import ./actions
 import ./protocol { Refusal, Reply }
-import ./sessions { Logins }
+import ./sessions { Logins, Sessions }
 
 // This is twice the rig's tick rate, so no useful controller meets it.
 const pace = rate.Rate { name: "requests", n: 200, per: 1s, burst: 200 }
@@ -40,6 +40,15 @@ fn next_datagram(socket: net.Socket) -> tasks.Next<Datagram> {
 }
 
 fn handle(socket: net.Socket, roster: config.Tokens, datagram: Datagram) {
+  // Only the sender hears back, and what they hear is the answer to this request or its refusal.
+  claim before answer(_, request) { identical(request, datagram) }
+  claim before Udp.reply(_, receiver, bytes) {
+    is_answer = any answer returned some(reply) { bytes == protocol.format(reply) }
+    is_refusal = any answer failed reason { bytes == protocol.refusal(reason) }
+    receiver == datagram.sender
+      and (is_answer or (is_refusal and bytes.size <= datagram.bytes.size))
+  }
+
   if not protocol.is_request(datagram.bytes) { return }
   text = protocol.format(answer(roster, datagram) else return) catch reason {
     // The sender may be forged, so a refusal is never longer than its request.
@@ -53,6 +62,28 @@ fn handle(socket: net.Socket, roster: config.Tokens, datagram: Datagram) {
 }
 
 fn answer(roster: config.Tokens, datagram: Datagram) -> Reply? fails Refusal {
+  // A request is carried out for the student who owns its key, and only if it came from that key's
+  // address.
+  claim before actions.perform(student, action) {
+    protocol.parse(datagram.bytes) is some(:in_session(key, asked))
+      and asked == action
+      and any Sessions.student(_, checked, sender) returned some(owner) {
+        checked == key and sender == datagram.sender and owner == student
+      }
+  }
+
+  // A key is only given for the student who owns the token.
+  claim before Sessions.log_in(_, student, peer, _) {
+    peer == datagram.sender
+      and protocol.parse(datagram.bytes) is some(:log_in(token))
+      and any owner_of_token(_, checked, _) returned owner { checked == token and owner == student }
+  }
+
+  // What comes of the request is passed on unchanged.
+  claim if succeeds and result is some(reply) and reply is not :welcome(_) {
+    any actions.perform returned some(given) { identical(given, reply) }
+  }
+
   match protocol.parse(datagram.bytes) else fail :syntax {
     :log_in(token) => {
       student = owner_of_token(roster, token, datagram.sender)

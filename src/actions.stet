@@ -53,6 +53,16 @@ fn start(student: Str, link: Link) -> Reply fails Refusal {
 
 // Only motor commands and their replies go over the link, so a student can always stop a run.
 fn drive(student: Str, number: RunNumber, command: Command) -> Reply? fails Refusal {
+  // The command crosses the run's link once on its way in, and its reply once on the way out.
+  claim before Link.carry(used) {
+    any Lab.link returned some(asked_for) { used == asked_for }
+  }
+
+  claim before Lab.drive { Link.carry.calls.size == 1 and last Link.carry returned true }
+  claim if succeeds {
+    (result is not none) == (Link.carry.calls.size == 2 and last Link.carry returned true)
+  }
+
   link = shared_state.read(Benches, all => all.link(student, number)) else fail :no_run
   if not link.carry() { return none }
   reply =

@@ -313,6 +313,28 @@ test "commands and replies are each lost at the rate asked for" {
   })
 }
 
+// The trace shows which commands arrived, since each has a different push from those just before
+// it. On average 180 of 600 are lost, and then 126 replies, with standard deviations of 11 and 10.
+test "a lost command never reaches the motor, and one whose reply is lost does" {
+  with_server(() => {
+    ann = log_in("ann")
+    _ = ann.ask("START", "loss=30")
+    replies = List.filled_by(600, i => {
+      reply = send("ann", "DRIVE {ann.key} 1 {i + 1} {i % 21 - 10}", limit: 10ms)
+      wait(60ms)
+      reply
+    })
+
+    _ = ann.ask("STOP", "1")
+    lines = ann.trace(1)
+    expect number(lines[0], "interventions") == 0
+    var pushes = lines[1..].filter_map(line => line.words().get(4)?.to_int())
+    pushes.dedup()
+    expect 125 <= 600 - pushes.size <= 235
+    expect 76 <= pushes.size - replies.count(reply => reply != "") <= 176
+  })
+}
+
 test "a run that loses everything can still be stopped" {
   with_server(() => {
     ann = log_in("ann")

@@ -95,6 +95,8 @@ fn fetch_trace(student: Str, number: RunNumber, from_line: Size) -> Reply fails 
 
 // The pole never starts upright, so doing nothing doesn't balance it.
 fn random_tilt() -> Angle {
+  claim 20 <= result.abs() <= 50
+
   size = 20 + Random.below(31)
   if Random.below(2) == 0 { size } else { -size }
 }

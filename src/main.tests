@@ -167,6 +167,23 @@ test "the rig waits for the first command, and then runs in real time for a minu
   })
 }
 
+// Each side comes up 100 times on average, with a standard deviation of 7.
+test "the pole starts leaning either way, by anything from 20 to 50 mrad" {
+  with_server(() => {
+    ann = log_in("ann")
+    tilts = List.filled_by(200, i => {
+      wait(10ms)
+      _ = ann.ask("START")
+      reading = ann.ask("DRIVE", "{i + 1} 1 0")
+      _ = ann.ask("STOP", "{i + 1}")
+      number(reading, "angle")
+    })
+
+    expect 65 <= tilts.count(tilt => tilt > 0) <= 135
+    expect Set.of(tilts.map(tilt => tilt.abs())) == Set.of([20, 25, 30, 35, 40, 45, 50])
+  })
+}
+
 test "a repeated START or STOP does no harm, and an old run's datagrams don't reach a new one" {
   with_server(() => {
     ann = log_in("ann")

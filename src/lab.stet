@@ -1,4 +1,6 @@
 // The state that requests share: a bench for each student, which holds their latest run.
+part privacy
+
 import shared_state { SharedState, Table, Visitor }
 import ./archive { Record, RunNumber }
 import ./cart

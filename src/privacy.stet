@@ -1,0 +1,46 @@
+// Proves that what the lab tells a student doesn't depend on anyone else's bench. Nothing calls
+// this.
+part of lab
+
+// All that a request can ask of the lab. Add a case for each new method that takes a student.
+pub type Question =
+  | start(Link, tilt: Angle, first_number: RunNumber)
+  | link(RunNumber)
+  | drive(RunNumber, Command)
+  | stop(RunNumber)
+  | needs_saving
+
+type Outcome = replied(Reply) | refused(Refusal) | link(Link?) | needs_saving(Bool)
+
+fn Lab.outcome(edit self, student: Str, question: Question, now: MonotonicTime) -> Outcome
+    fails nothing {
+  match question {
+    :start(link, tilt, first_number) => :replied(@start(student, link, tilt, first_number))
+    :link(number) => :link(@link(student, number))
+    :drive(number, command) =>
+      :replied(@drive(student, number, command, now) catch reason { return :refused(reason) })
+    :stop(number) => :replied(@stop(student, number, now) catch reason { return :refused(reason) })
+    :needs_saving => :needs_saving(@needs_saving(student, now))
+  }
+}
+
+// Two labs that agree on this student's bench give them the same reply or refusal, whatever else is
+// in them. They then still agree on it, so the same goes for every later request.
+pub fn others_make_no_difference(
+  edit one: Lab,
+  edit other: Lab,
+  student: Str,
+  question: Question,
+  now: MonotonicTime,
+) -> ProofOnly<Bool> fails nothing {
+  claim result
+
+  spec agreed = identical(one.benches.get(student), other.benches.get(student))
+  first = one.outcome(student, question, now)
+  second = other.outcome(student, question, now)
+  proof_only(
+    if agreed {
+      identical(first, second) and identical(one.benches.get(student), other.benches.get(student))
+    }
+  )
+}

@@ -77,5 +77,13 @@ fn Archive.add(edit self, student: Str, number: RunNumber, record: Record) {
 
 // Returns once the run is on disk.
 pub fn save(student: Str, number: RunNumber, record: Record) {
+  claim before Archive.add(_, owner, added_number, added) {
+    owner == student and added_number == number and added == record
+  }
+
+  claim if succeeds {
+    Archive.add called and saved_state.Database.change returned _
+  }
+
   database.change(rules.no_caller(), (archive, _) => archive.add(student, number, record))
 }

@@ -7,7 +7,7 @@ import serving
 import shared_state
 import tasks
 import ./archive
-import ./lab { Benches }
+import ./lab { Benches, Lab }
 
 const max_wait = 1s
 const run_ended = tasks.Notify.new()
@@ -60,6 +60,17 @@ fn save_all_ended() -> Bool {
 }
 
 fn save(student: Str) {
+  // A run is filed under its own student and number, just as it left the bench.
+  claim before archive.save(owner, number, record) {
+    owner == student
+      and any Lab.finished_run(_, who, _) returned finished {
+        who == student and finished == (number, record)
+      }
+  }
+
+  // It only gives up the bench once it's on disk.
+  claim before Lab.mark_saved(_, who) { who == student and archive.save returned _ }
+
   (number, record) =
     shared_state.change(Benches, (all, _) => all.finished_run(student, Clock.monotonic()))
   archive.save(student, number, record)

@@ -12,9 +12,19 @@ import server/saved_state
 import ./actions
 import ./archive { database }
 import ./lab { Benches }
+import ./pole
+import ./rig
+import ./run
 import ./saving
 import ./server
 import ./sessions { Logins }
+import ./trace
+
+// The rig only moves, and the score only grows, in the functions whose claims account for it.
+claim never uses pole.Pole.swing except [rig.Rig.tick]
+claim never uses rig.Rig.tick except [run.Run.tick]
+claim never uses rig.Rig.accept except [run.Run.accept]
+claim never uses trace.Trace.add_student_tick except [run.Run.tick]
 
 // The claims on `server.answer` and `actions.perform` keep a student to their own runs. These say
 // that there's no way around them.

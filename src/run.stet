@@ -107,6 +107,9 @@ pub fn caught_up(take run: Run, now: MonotonicTime) -> Run {
 fn Run.tick(edit self) {
   require @phase is not :ended(_)
 
+  // The trace follows the rig tick for tick.
+  claim Rig.tick.calls.size == 1
+
   // A tick under the guardian goes to an intervention, and adds nothing to the score or the effort.
   // Any other tick scores exactly if the pole is balanced.
   claim @trace.elapsed == old @trace.elapsed + 1

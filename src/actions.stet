@@ -23,6 +23,10 @@ pub fn perform(student: Str, action: Action) -> Reply? fails Refusal {
   claim before Archive.next_number(_, who) { who == student }
   claim before Archive.record(_, who, _) { who == student }
 
+  // A command or a STOP takes effect at the time that it reaches the rig.
+  claim before Lab.drive(_, _, _, _, now) { last Clock.monotonic returned time and time == now }
+  claim before Lab.stop(_, _, _, now) { last Clock.monotonic returned time and time == now }
+
   // A reading or a trace is passed on just as the lab or the archive gave it.
   claim if succeeds and action is :drive(_, _) and result is some(reply) {
     any Lab.drive returned given { identical(given, reply) }

@@ -184,6 +184,18 @@ test "the pole starts leaning either way, by anything from 20 to 50 mrad" {
   })
 }
 
+test "a stopped run lasts from its first command to its STOP" {
+  with_server(() => {
+    ann = log_in("ann")
+    _ = ann.ask("START")
+    _ = ann.ask("DRIVE", "1 1 0")
+    wait(1230ms)
+    _ = ann.ask("STOP", "1")
+    wait(1s)
+    expect number(ann.ask("TRACE", "1"), "ms") == 1230
+  })
+}
+
 test "a repeated START or STOP does no harm, and an old run's datagrams don't reach a new one" {
   with_server(() => {
     ann = log_in("ann")
@@ -272,18 +284,17 @@ test "when one command arrives from several sockets at once, only one copy drive
 
 // ## Delay and loss
 
-// A scene adds a fixed time to any reply that isn't immediate, so this compares two delays.
 test "the round trip grows by exactly the delay" {
   with_server(() => {
-    [short, long] = [("ann", 100), ("bob", 400)].map(((student, delay)) => {
+    [direct, short, long] = [("cy", 0), ("ann", 100), ("bob", 400)].map(((student, delay)) => {
       client = log_in(student)
       _ = client.ask("START", "delay={delay}")
-      since = checkpoint()
+      since = Clock.monotonic()
       expect client.ask("DRIVE", "1 1 0").starts_with("READING")
-      checkpoint().at - since.at
-    })[..] else panic("there are two")
+      Clock.monotonic() - since
+    })[..] else panic("there are three")
 
-    expect long - short == 300
+    expect short - direct == 100ms and long - direct == 400ms
   })
 }
 

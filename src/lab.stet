@@ -37,18 +37,22 @@ pub fn Lab.start(
 ) -> Reply {
   claim leaves_others_alone(old self, self, student)
 
-  // A run keeps its bench until it's on disk, and then a START always succeeds.
+  // A run keeps its bench until it's on disk, and then a START always gives a fresh one.
   claim if (old @benches).get(student) is some(was) and not was.is_saved {
     identical(self, old self)
       and (result == :busy(was.number) or result == :started(was.number, link))
   } else {
-    result is :started(started, _) and @link(student, started) == link
+    result is :started(started, _)
+      and identical(@benches.at(student), Bench { number: started, link, run: run.new(tilt) })
   }
 
   var number = first_number
   if @benches.get(student) is some(bench) {
-    if bench.run.phase is :waiting and bench.link == link { return :started(bench.number, link) }
-    if not bench.is_saved { return :busy(bench.number) }
+    if not bench.is_saved {
+      is_repeat = bench.run.phase is :waiting and bench.link == link
+      return if is_repeat { :started(bench.number, link) } else { :busy(bench.number) }
+    }
+
     number = bench.number + 1
   }
 
@@ -179,6 +183,7 @@ pub fn Lab.finished_run(edit self, student: Str, now: MonotonicTime) -> (RunNumb
 
 pub fn Lab.mark_saved(edit self, student: Str) {
   claim leaves_others_alone(old self, self, student)
+  claim identical(@benches.at(student), Bench { ..(old @benches).at(student), is_saved: true })
 
   @benches.at_to_edit(student).is_saved = true
 }

@@ -84,22 +84,59 @@ A refusal is `ERR` and one of these words:
 
 ## What's proved and what's tested
 
-These are proved of the simulation, for any commands at any times:
+Each of these is proved for any requests at any times. None of them promises that a reply is sent,
+or that a request doesn't panic, so that's only tested.
+
+**The rig**
 - The cart is always on the rail, and can always stop on it.
 - A new command is replaced by braking exactly when one tick of it would leave too little room to
-  stop. A held command is cut off by the same test. Each takeover adds an intervention to the trace.
+  stop. A held command is cut off by the same test.
 - A command whose sequence number isn't higher than all the run's earlier ones changes nothing. In
   each tick the motor either brakes or obeys the command with the highest number.
-- A tick under the guardian adds nothing to the score or the effort, and the score plus the lengths
-  of the interventions is never more than the length of the run.
+- The pole feels what the motor did, so it feels the braking and not the command that was replaced.
+  How it then swings, and when it counts as balanced, is only tested.
 
-Checked at run time, before every save: a saved run never changes, and is only removed when the
-student has 200 newer ones.
+**The trace**
+- Each takeover adds an intervention, with its start and the command that caused it. That one then
+  counts the guardian's ticks and the commands that were replaced.
+- A tick under the guardian adds nothing to the score or the effort, and any other tick scores if
+  the pole is balanced. The score plus the lengths of the interventions is never more than the
+  length of the run.
+- A run has a tick for every 10 ms from its first command until it ends, for up to a minute. That a
+  shutdown ends every student's run, and at the right time, is only tested.
 
-The rest is only tested. That includes the pole's physics and when it counts as balanced, keeping
-time, the rounding of readings, parsing requests and passing them to the right student's run, the
-text of replies and traces, logins, delay and loss, and that saved runs survive crashes and a bad
-disk. The scripts in test/ run the built server with the example controller and a class of 300.
+**What a student reads**
+- The text of a READING has the command's own number and its real verdict, even if it's stale. It
+  has the time, the count of interventions, and the position and angle to the nearest 5, as they
+  stand when the command reaches the rig. Turning the angle into whole mrad is only tested.
+- The text of a PAGE has the saved run's lines in order, and at least one if any are left. So its
+  summary gives the score that was recorded, and it lists every intervention. What goes into a
+  sample, and that a page fits in 1,200 bytes, is only tested.
+- A command crosses the run's link once before it reaches the rig, and its reply crosses once. How
+  often the link drops one, and how long it takes, is only tested.
+
+**Keeping students apart**
+- A request is only carried out for the student who owns its key, and only from the address that
+  the key was given to. Its reply goes only to its sender. Reading the request's words, finding
+  whose token it is, and that each key is new and can't be guessed, aren't proved.
+- Starting, driving or stopping a run changes no other student's run. What the lab answers or
+  refuses for a student doesn't depend on anyone else's latest run. src/privacy.stet proves that of
+  the methods that it lists, so a new one has to be added there.
+- A request only looks up its own student's saved runs. That the whole server, with its saver and
+  its restarts, answers each student as if they were alone is only tested, against a model. That
+  leaves out how long a reply takes, and `not_saved`, since all students share one disk.
+
+**Saved runs**
+- A finished run is passed to the store unchanged, under its own student and number. A START can't
+  replace a run that isn't marked as saved, and the saver only marks one that the store has accepted.
+- A saved run never changes, and is only removed when the student has a run numbered 200 higher.
+  This is also checked at run time, before every save.
+- These take the store's word for what it does. That a run is on disk before it's confirmed or
+  shown, and that it survives crashes and a bad disk, is only tested.
+
+The rest is only tested. That includes parsing, the text of the other replies, which way the pole
+starts leaning, the numbering of runs, and the limits on pace and logins. The scripts in test/ run
+the built server with the example controller and a class of 300.
 
 ## The code
 
@@ -108,3 +145,4 @@ disk. The scripts in test/ run the built server with the example controller and 
 - **server** receives datagrams and checks **sessions**, and **actions** carries out each request,
   over a **link** if it's a motor command.
 - **lab** holds each student's latest run, and **saving** moves finished ones to the **archive**.
+  **privacy** is a proof about the lab, and never runs.

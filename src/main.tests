@@ -450,6 +450,33 @@ test "a run is saved when it's stopped or its time is up, and survives a power c
   })
 }
 
+test "a controller that's told its time is up can list the run, even after a power cut" {
+  with_server(() => {
+    ann = log_in("ann")
+    _ = ann.ask("START")
+    wait(500ms)  // so that the minute ends between two of the saver's looks
+    _ = ann.ask("DRIVE", "1 1 0")
+    wait(1m)
+    expect ann.ask("DRIVE", "1 2 0") == "ENDED run=1 why=time_up"
+    expect ann.ask("RUNS") == "SAVED first=1 last=1"
+
+    power_loss()
+    start([])
+    expect log_in("ann").ask("RUNS") == "SAVED first=1 last=1"
+  })
+}
+
+test "a delayed command's reply can't pass for that of a STOP which isn't saved" {
+  with_server(() => {
+    ann = log_in("ann")
+    _ = ann.ask("START", "delay=200")
+    set_disk_fault(:full)
+    expect send("ann", "DRIVE {ann.key} 1 1 0", limit: 1ms) == ""
+    expect ann.ask("STOP", "1") == "ERR not_saved"
+    expect send("ann", "") == "ERR not_saved"
+  })
+}
+
 test "while the disk is full, others drive on, and a finished run waits to be saved" {
   with_server(() => {
     ann = log_in("ann")

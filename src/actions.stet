@@ -39,6 +39,13 @@ pub fn perform(student: Str, action: Action) -> Reply? fails Refusal {
       }
   }
 
+  // Whatever was asked, a student is only told that a run has ended once it's saved.
+  claim if succeeds and result is some(:ended(_, _)) {
+    saving.wait_for_save(student) returned true
+      and (after Lab.drive returned _ { saving.wait_for_save(student) returned true })
+      and (after Lab.stop returned _ { saving.wait_for_save(student) returned true })
+  }
+
   match action {
     :start(link) => start(student, link)
     :drive(number, command) => drive(student, number, command)

@@ -157,6 +157,10 @@ fn Lab.bench_to_edit(edit self, student: Str, number: RunNumber) -> edit Bench f
 fn Bench.needs_saving(self, now: MonotonicTime) -> Bool { @run.has_ended_by(now) and not @is_saved }
 
 pub fn Lab.needs_saving(self, student: Str, now: MonotonicTime) -> Bool {
+  claim if @benches.get(student) is some(bench) and bench.run.phase is :ended(_) {
+    result == not bench.is_saved
+  }
+
   @benches.get(student) is some(bench) and bench.needs_saving(now)
 }
 

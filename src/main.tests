@@ -477,6 +477,37 @@ test "a delayed command's reply can't pass for that of a STOP which isn't saved"
   })
 }
 
+test "any reply that says a run is over means that it's on disk, however it ended" {
+  is_stopped = each(true, false)
+  is_disk_full = each(true, false)
+  why = if is_stopped { "stopped" } else { "time_up" }
+  (verb, rest, confirmation) = each(
+    ("DRIVE", "1 2 0", "ENDED run=1 why={why}"),
+    ("STOP", "1", "ENDED run=1 why={why}"),
+    ("TRACE", "1", "PAGE run=1 "),
+    ("START", "", "STARTED run=2 "),
+  )
+  with_server(() => {
+    ann = log_in("ann")
+    _ = ann.ask("START")
+    wait(500ms)
+    _ = ann.ask("DRIVE", "1 1 0")
+    if is_disk_full { set_disk_fault(:full) }
+    if is_stopped { _ = ann.ask("STOP", "1") } else { wait(1m) }
+
+    reply = ann.ask(verb, rest)
+    if is_disk_full {
+      expect reply == "ERR not_saved"
+      return
+    }
+
+    expect reply.starts_with(confirmation)
+    power_loss()
+    start([])
+    expect log_in("ann").ask("TRACE", "1").contains("summary why={why} ")
+  })
+}
+
 test "while the disk is full, others drive on, and a finished run waits to be saved" {
   with_server(() => {
     ann = log_in("ann")

@@ -15,6 +15,8 @@ const run_saved = tasks.Notify.new()
 
 // If the student's run has ended, waits for it to be saved. Returns false if that takes too long.
 pub fn wait_for_save(student: Str) -> Bool {
+  claim if result { last Lab.needs_saving(_, student, _) returned false }
+
   if not needs_saving(student) { return true }
   run_ended.wake_all()
   run_saved.derive_from_text(student).wait_until(max_wait, () => not needs_saving(student))

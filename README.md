@@ -48,13 +48,14 @@ are whole, and times are in ms. If no reply comes, any request can safely be sen
 | `LOGIN token` | `WELCOME key`. The key works only from the address and port that asked for it. |
 | `START key [delay=MS] [loss=PERCENT]` | `STARTED run=1 delay=40 loss=10`, or `BUSY run=1` if that run has to end first |
 | `DRIVE key run seq push` | `READING run=1 seq=7 command=applied t=120 position=-15 angle=35 interventions=0`, or `ENDED …` |
-| `STOP key run` | `ENDED run=1 why=stopped`, once it's on disk. A run can also end by `time_up` or `shutdown`. |
+| `STOP key run` | `ENDED run=1 why=stopped`. A run can also end by `time_up` or `shutdown`. |
 | `RUNS key` | `SAVED first=1 last=4`, or `SAVED none` |
 | `TRACE key run [from]` | `PAGE run=1 from=0 next=30 lines=1203` and some lines, or `BUSY run=1` until the run ends |
 
 Number a run's commands upward from 1. In a reading, `command` is `applied`, `braking` if the
 guardian replaced it, or `stale` if its number wasn't the highest yet and it was ignored.
 `interventions` counts the takeovers so far, including those that came between two commands.
+`ENDED` is only sent once the run is on disk, whichever request it answers.
 
 `delay` (0 to 500) is added to each DRIVE's round trip, half each way. `loss` (0 to 100) is the
 chance that a DRIVE is dropped, and again that its reply is. Other requests aren't affected.

@@ -46,13 +46,16 @@ pub fn perform(student: Str, action: Action) -> Reply? fails Refusal {
       and (after Lab.stop returned _ { saving.wait_for_save(student) returned true })
   }
 
-  match action {
+  reply: Reply? = match action {
     :start(link) => start(student, link)
     :drive(number, command) => drive(student, number, command)
     :stop(number) => stop(student, number)
     :list_runs => list_runs(student)
     :fetch_trace(number, from_line) => fetch_trace(student, number, from_line)
   }
+
+  if reply is some(:ended(_, _)) and not saving.wait_for_save(student) { fail :not_saved }
+  reply
 }
 
 fn start(student: Str, link: Link) -> Reply fails Refusal {
@@ -81,11 +84,8 @@ fn drive(student: Str, number: RunNumber, command: Command) -> Reply? fails Refu
   if link.carry() { reply } else { none }
 }
 
-// Replies once the run is on disk.
 fn stop(student: Str, number: RunNumber) -> Reply fails Refusal {
-  reply = shared_state.change(Benches, (all, _) => all.stop(student, number, Clock.monotonic()))
-  if not saving.wait_for_save(student) { fail :not_saved }
-  reply
+  shared_state.change(Benches, (all, _) => all.stop(student, number, Clock.monotonic()))
 }
 
 fn list_runs(student: Str) -> Reply {

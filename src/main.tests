@@ -60,6 +60,25 @@ fn Client.trace(self, run: Int) -> List<Text> {
   }
 }
 
+// ## The roster
+
+// Starts the server on this roster, and returns its exit code if it refused to run.
+fn start_with_roster(text: Str) -> Int? {
+  send_sigterm()
+  scenarios.write_file("roster", text)
+  since = checkpoint()
+  start([])
+  since.exit_codes().first()
+}
+
+test "a roster that gives two students one name is refused, and the log says which" {
+  with_server(() => {
+    since = checkpoint()
+    expect start_with_roster("alex 0 {token_of("one")}\nalex 0 {token_of("two")}\n") == 2
+    expect since.was_logged("alex")
+  })
+}
+
 // ## Logging in
 
 test "a repeated login gets the same key, and another address gets its own" {

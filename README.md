@@ -14,8 +14,9 @@ the rail. Afterward the student fetches a trace of their balance time, effort an
     sleep 1
     examples/balance.py 127.0.0.1:7000 $token 5 delay=40 loss=10
 
-The roster has a line `NAME 0 TOKEN` for each student, and is read at startup. The 0 is a role,
-which the lab doesn't use. Give each student a random token. Nothing is encrypted.
+The roster is an ordinary file with a line `NAME 0 TOKEN` for each student, and is read at startup.
+Runs are filed by name, so the server won't start if a name is on two lines. The 0 is a role, which
+the lab doesn't use. Give each student a random token. Nothing is encrypted.
 examples/balance.py is a small controller that students can start from.
 
 One core kept up with 500 students sending 50 commands a second, in 70 MB. It saturated at about
@@ -143,7 +144,7 @@ the built server with the example controller and a class of 300.
 
 - **cart, pole, rig, trace** and **run** are the simulation, which never waits.
 - **protocol** and **pages** read and write the text.
-- **server** receives datagrams and checks **sessions**, and **actions** carries out each request,
-  over a **link** if it's a motor command.
+- **server** receives datagrams and checks the **roster** and **sessions**, and **actions** carries
+  out each request, over a **link** if it's a motor command.
 - **lab** holds each student's latest run, and **saving** moves finished ones to the **archive**.
   **privacy** is a proof about the lab, and never runs.

@@ -14,6 +14,7 @@ import ./archive { database }
 import ./lab { Benches }
 import ./pole
 import ./rig
+import ./roster
 import ./run
 import ./saving
 import ./server
@@ -42,22 +43,22 @@ data Options is cli.Cli {
 fn main() {
   system.private_file_modes()  // so that this machine's other users can't read the traces
   options = cli.read<Options>("pendulum")
-  roster = config.tokens_from_file(options.roster.path())
+  tokens = roster.read(options.roster.path())
   folder: Path = options.data?.path() else "data"
   with saved_state.Store = database.open_in(folder),
       Logins = sessions.new(),
       Benches = lab.new(),
       rate.Rates = rate.Meter.new() {
-    database.upkeep().run(() => serve_until_stopped(options.listen, roster))
+    database.upkeep().run(() => serve_until_stopped(options.listen, tokens))
   }
 }
 
-fn serve_until_stopped(address: net.Address, roster: config.Tokens) {
+fn serve_until_stopped(address: net.Address, tokens: config.Tokens) {
   _serving = serving.begin()
   socket = net.listen_udp(address.host, address.port)
   Console.line("listening on {address}")
   (was_told_to_stop, _, _) = tasks.race(
-    () => server.serve(socket, roster),
+    () => server.serve(socket, tokens),
     saving.keep_saving,
     () => { _ = Signal.wait_for_term() },
   )

@@ -10,6 +10,15 @@ SPEC.md is a short brief, so these are decisions that the course's owner may wan
 - **Who may see a trace?** Only its student. There's no view for an instructor.
 - **Is the network trusted to keep a secret?** Yes. Tokens and keys travel unencrypted, so whoever
   can read a student's datagrams can act as that student.
+- **What if the saved runs outgrow memory?** Then saves and requests fail for everyone, until the
+  server is restarted with more. 500 students with 200 full runs each need about 1.1 GB, and a run
+  that keeps calling the guardian can be 15 times the usual size. Keeping fewer runs, or keeping
+  them only on disk, would avoid that.
+- **Does a student's data go when they leave the roster?** No. It stays under their name, and a
+  later student who's given that name can read it. A new data folder for each class avoids that.
+- **What if a copy of a START arrives after its run is over?** It sets up another run, and a START
+  with other options gets BUSY until that one is stopped. That saves an empty trace, which counts
+  toward the 200. Only a number in each START could tell a copy from a new request.
 
 ## Rules that must always hold
 1. My cart never leaves the rail, whatever I send, and even if I send nothing.
@@ -18,7 +27,8 @@ SPEC.md is a short brief, so these are decisions that the course's owner may wan
 3. An old or repeated sequence number never drives my motor.
 4. Time under the guardian's control never counts toward my score.
 5. Nobody else can drive my rig, stop my run or read my traces.
-6. A trace that I've been shown doesn't change, and a restart or a crash doesn't lose it.
+6. Once I've been told that a run has ended, or shown its trace, that trace doesn't change, and a
+   restart or a crash doesn't lose it.
 
 ## Other rules
 - A student has one run at a time. START with the same options as a run that hasn't had a command

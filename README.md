@@ -114,13 +114,15 @@ or that a request doesn't panic, so that's only tested.
 - The text of a PAGE has the saved run's lines in order, and at least one if any are left. So its
   summary gives the score that was recorded, and it lists every intervention. What goes into a
   sample, and that a page fits in 1,200 bytes, is only tested.
-- A command crosses the run's link once before it reaches the rig, and its reply crosses once. How
-  often the link drops one, and how long it takes, is only tested.
+- A command crosses the run's link once before it reaches the rig, and its reply crosses once, though
+  a refusal may come straight back. How often the link drops one, and how long it takes, is only
+  tested.
 
 **Keeping students apart**
 - A request is only carried out for the student who owns its key, and only from the address that
   the key was given to. Its reply goes only to its sender. Reading the request's words, finding
-  whose token it is, and that each key is new and can't be guessed, aren't proved.
+  whose token it is, that no two students share a name, and that each key is new and can't be
+  guessed, aren't proved.
 - Starting, driving or stopping a run changes no other student's run. What the lab answers or
   refuses for a student doesn't depend on anyone else's latest run. src/privacy.stet proves that of
   the methods that it lists, so a new one has to be added there.
@@ -131,14 +133,16 @@ or that a request doesn't panic, so that's only tested.
 **Saved runs**
 - A finished run is passed to the store unchanged, under its own student and number. A START can't
   replace a run that isn't marked as saved, and the saver only marks one that the store has accepted.
+- No request is answered with ENDED until the run is marked as saved.
 - A saved run never changes, and is only removed when the student has a run numbered 200 higher.
   This is also checked at run time, before every save.
 - These take the store's word for what it does. That a run is on disk before it's confirmed or
-  shown, and that it survives crashes and a bad disk, is only tested.
+  shown, and that it survives crashes and a bad disk, is only tested. So is giving each run a new
+  number, without which it would be taken for a repeat and dropped.
 
 The rest is only tested. That includes parsing, the text of the other replies, which way the pole
-starts leaning, the numbering of runs, and the limits on pace and logins. The scripts in test/ run
-the built server with the example controller and a class of 300.
+starts leaning, and the limits on pace and logins. The scripts in test/ run the built server with
+the example controller and a class of 300.
 
 ## The code
 

@@ -12,8 +12,8 @@ SPEC.md is a short brief, so these are decisions that the course's owner may wan
   can read a student's datagrams can act as that student.
 - **What if the saved runs outgrow memory?** Then saves and requests fail for everyone, until the
   server is restarted with more. 500 students with 200 full runs each need about 1.1 GB, and a run
-  that keeps calling the guardian can be 15 times the usual size. Keeping fewer runs, or keeping
-  them only on disk, would avoid that.
+  that keeps calling the guardian takes ten times the usual room or more. Keeping fewer runs, or
+  keeping them only on disk, would avoid that.
 - **Does a student's data go when they leave the roster?** No. It stays under their name, and a
   later student who's given that name can read it. A new data folder for each class avoids that.
 - **What if a copy of a START arrives after its run is over?** It sets up another run, and a START

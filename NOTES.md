@@ -1,24 +1,13 @@
 # Notes
 
 ## Open questions
-SPEC.md is a short brief, so these are decisions that the course's owner may want to change.
-- **What is the score?** It's the balance time: how long the pole was within 200 mrad (about 11°)
-  of upright while the student had the motor. Effort is shown beside it, and isn't subtracted.
-- **Does the rig wait for the student?** No. It runs in real time, and the motor holds the last
-  command, so delay and loss hurt as they would on a real rig.
-- **Does a fall end the run?** No. The pole swings freely, and can be swung up again.
-- **Who may see a trace?** Only its student. There's no view for an instructor.
-- **Is the network trusted to keep a secret?** Yes. Tokens and keys travel unencrypted, so whoever
-  can read a student's datagrams can act as that student.
-- **What if the saved runs outgrow memory?** Then saves and requests fail for everyone, until the
-  server is restarted with more. 500 students with 200 full runs each need about 1.1 GB, and a run
-  that keeps calling the guardian takes ten times the usual room or more. Keeping fewer runs, or
-  keeping them only on disk, would avoid that.
-- **Does a student's data go when they leave the roster?** No. It stays under their name, and a
-  later student who's given that name can read it. A new data folder for each class avoids that.
-- **What if a copy of a START arrives after its run is over?** It sets up another run, and a START
-  with other options gets BUSY until that one is stopped. That saves an empty trace, which counts
-  toward the 200. Only a number in each START could tell a copy from a new request.
+These are decisions on graded tasks that the course's owner may want to change.
+- **What if the disk won't take a CLOSE?** It gets `ERR not_saved`, and so does a START or a first
+  DRIVE on that task, so nobody begins an attempt meanwhile. The server keeps trying, as it does for
+  an ASSIGN. A crash before it succeeds forgets the request.
+- **Whose attempts can an instructor review?** Anyone's, including another instructor's, and those
+  of a student who has left the roster. Neither is on the sheet.
+- **Is a student's CLOSE of an unknown task `forbidden` or `no_task`?** It's `forbidden`.
 
 ## Rules that must always hold
 1. My cart never leaves the rail, whatever I send, and even if I send nothing.
@@ -26,21 +15,37 @@ SPEC.md is a short brief, so these are decisions that the course's owner may wan
    reply and in my trace. If it leaves enough, the guardian keeps out of it.
 3. An old or repeated sequence number never drives my motor.
 4. Time under the guardian's control never counts toward my score.
-5. Nobody else can drive my rig, stop my run or read my traces.
+5. Only instructors and I see my attempts and marks. Nobody else, even an instructor, can read my
+   practice runs, drive my rig or stop my run.
 6. Once I've been told that a run has ended, or shown its trace, that trace doesn't change, and a
    restart or a crash doesn't lose it.
+7. I never get more attempts than the task allows, or one on other terms, or one begun after it
+   closed, whatever I send and across restarts.
+8. My mark is the best balance time among my attempts. Once shown, it never falls, and its trace is
+   never lost.
 
 ## Other rules
 - A student has one run at a time. START with the same options as a run that hasn't had a command
   yet returns that run, and such a run waits for as long as it takes.
-- A command that was replaced by braking has still used up its sequence number. Number 0 is stale.
+- A copy of a START that arrives after its run is over sets up another. A START with other options
+  gets BUSY until that one is stopped, which saves an empty practice run.
+- A command that was replaced by braking has still used up its sequence number. Number 0 is stale,
+  so it doesn't start the clock, or an attempt.
 - Of several new commands in one tick, the last one drives. So an intervention can last 0 ms.
 - The guardian's time includes holding a stopped cart still, until a new command is applied.
-- A pole that swings through upright scores for the ticks that it's there.
-- A student's newest 200 runs are kept. That's the only way in which rule 6 lets a trace go.
+- A fall doesn't end the run, and a pole that swings through upright scores for the ticks that it's
+  there. Effort isn't subtracted from the score.
+- A knock comes whoever has the motor. A run that ends at 5000 ms has had none, and a full one 11.
+- A practice run is kept while it's among the student's newest 200 runs, counting attempts. That's
+  the only way in which rule 6 lets a trace go.
 - A shutdown ends and saves the runs in progress. A crash loses any run that isn't on disk yet, and
   its number is used again.
 - While a student's finished run can't be saved, they can't start another.
+- An attempt only counts once it has ended. So while the last one is under way, START gets BUSY and
+  not `ERR no_attempts`, and REVIEW gets `ERR no_run` until it's on disk.
+- An attempt begins when its first command reaches the rig. A DRIVE that's still in the delay when
+  the task closes gets `ERR closed`, and one that the link drops gets no reply, as ever.
+- An attempt that scores 0 is still named on the sheet, as in `used=1 best=0 run=7`.
 - A student can be logged in from 8 addresses, and a ninth logs out the first. They all share the
   student's run and pace.
 - A datagram that's too long or doesn't begin with a verb gets no reply. Nor does one whose refusal

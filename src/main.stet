@@ -23,6 +23,8 @@ import ./trace
 
 // The rig only moves, and the score only grows, in the functions whose claims account for it.
 claim never uses pole.Pole.swing except [rig.Rig.tick]
+claim never uses pole.Pole.knock except [rig.Rig.knock]
+claim never uses rig.Rig.knock except [run.Run.tick]
 claim never uses rig.Rig.tick except [run.Run.tick]
 claim never uses rig.Rig.accept except [run.Run.accept]
 claim never uses trace.Trace.add_student_tick except [run.Run.tick]

@@ -1,16 +1,17 @@
 // Writes a saved run as lines of text, a datagram's worth at a time. Line 0 is the summary, and
-// then come the interventions and the samples.
+// then come the interventions, the knocks and the samples.
 must only panic explicitly
 
 import ./archive { Record, RunNumber }
 import ./cart
+import ./pole { Knock }
 import ./trace { Intervention, Sample, milliseconds }
 
 // With its heading, a page fits in 1,200 bytes, which any path carries without fragments.
 const max_body_size = 1100
 
 pub fn line_count(record: Record) -> Int {
-  1 + record.trace.interventions.size + record.trace.samples.size
+  1 + record.trace.interventions.size + record.trace.knocks.size + record.trace.samples.size
 }
 
 // The summary as README.md gives it. A tick is 10 ms.
@@ -28,7 +29,12 @@ spec fn line_text(record: Record, index: Int) -> [u8] {
       + "push={spell.cause.push} replaced={spell.replaced}\n"
   }
 
-  nth = index - record.trace.interventions.size
+  nth_knock = index - record.trace.interventions.size
+  if record.trace.knocks.get(nth_knock - 1) is some(knock) {
+    return "knock t={nth_knock * 5000} spin={knock}\n"
+  }
+
+  nth = nth_knock - record.trace.knocks.size
   sample = record.trace.samples.get(nth - 1) else return ""
   driver = if sample.is_guardian_driving { "guardian" } else { "student" }
   "sample {nth * 50} {sample.reading.position} {sample.reading.angle} {sample.push} {driver}\n"
@@ -47,7 +53,7 @@ spec fn lines_text(record: Record, from: Int, next: Int) -> [u8] {
 // Whether this text has the lines from `from` up to the `next` that its heading gives. That's at
 // least one unless there are none left, so a student who keeps asking gets them all.
 pub spec fn is_page(text: [u8], number: Int, record: Record, from: Int) -> Bool {
-  lines = 1 + record.trace.interventions.size + record.trace.samples.size
+  lines = 1 + record.trace.interventions.size + record.trace.knocks.size + record.trace.samples.size
   any next in from..=max(from, lines) {
     (next > from or from >= lines)
       and text
@@ -79,11 +85,12 @@ fn line(record: Record, index: Size) -> Text {
   claim result == line_text(record, index)
   claim result.size <= max_body_size
 
-  interventions = record.trace.interventions
+  (interventions, knocks) = (record.trace.interventions, record.trace.knocks)
   if index == 0 { return summary_line(record) }
   if index <= interventions.size { return intervention_line(interventions[index - 1]) }
   at = index - 1 - interventions.size
-  sample_line(at, record.trace.samples[at])
+  if at < knocks.size { return knock_line(at, knocks[at]) }
+  sample_line(at - knocks.size, record.trace.samples[at - knocks.size])
 }
 
 fn summary_line(record: Record) -> Text {
@@ -97,6 +104,10 @@ fn summary_line(record: Record) -> Text {
 fn intervention_line(spell: Intervention) -> Text {
   "intervention t={milliseconds(spell.start)} ms={milliseconds(spell.length)} "
     + "seq={spell.cause.sequence} push={spell.cause.push} replaced={spell.replaced}\n"
+}
+
+fn knock_line(index: Size, knock: Knock) -> Text {
+  "knock t={(index + 1) * trace.ticks_per_knock * cart.tick_ms} spin={knock}\n"
 }
 
 // There are over a thousand of these, so their fields have no names.

@@ -32,9 +32,21 @@ test "a short run's whole trace" {
   expect page(7, record_of(ram), 10) == "PAGE run=7 from=10 next=10 lines=10\n"
 }
 
+test "knocks are listed between the interventions and the samples" {
+  start = Clock.monotonic()
+  var ram = run.new(0, [-800, 800, 800])
+  _ = ram.accept(Command { sequence: 1, push: 10_000 }, start)
+  ram.end(:stopped, start + 11s)
+  lines = page(7, record_of(ram), 0).lines().map(each => "{each}")
+  expect lines[0].ends_with(" lines=224") and lines[2].starts_with("intervention ")
+  expect lines[3] == "knock t=5000 spin=-800" and lines[4] == "knock t=10000 spin=800"
+  expect lines[5] == "sample 50 15 -15 10000 student"
+  expect line(record_of(ram), 223).starts_with("sample 11000 ")
+}
+
 test "the pages of the longest trace are small, and have every line once" {
   start = Clock.monotonic()
-  var pest = run.new(40), sequence = Int.max_value() - 100_000
+  var pest = run.new(40, List.filled(11, -2000)), sequence = Int.max_value() - 100_000
   _ = pest.accept(Command { sequence: 1, push: -20 }, start)
   for tick in 1200..trace.run_ticks {
     now = start + 10ms * tick

@@ -13,6 +13,10 @@ const balanced_angle = 0.2
 // Milliradians from upright. A positive angle leans the way that a positive push moves the cart.
 pub type Angle = Int where -3142 <= it <= 3142
 
+// A sudden change in the pole's spin, in mrad/s.
+pub const max_knock = 2000
+pub type Knock = Int where -max_knock <= it <= max_knock
+
 // In radians, and radians per second.
 pub type Pole { angle: F64, spin: F64 = 0.0 }
 
@@ -28,6 +32,8 @@ pub fn Pole.swing(edit self, push: Push) {
   @angle += @spin * tick_seconds
   @angle -= tau * ((@angle + pi) / tau).floor()
 }
+
+pub fn Pole.knock(edit self, knock: Knock) { @spin += F64(knock) / 1000.0 }
 
 pub fn Pole.is_balanced(self) -> Bool { @angle.abs() <= balanced_angle }
 

@@ -26,6 +26,17 @@ test "accelerating by g tan(angle) holds a leaning pole still" {
   expect pole.milliradians() == 100
 }
 
+// The tilt then grows as spin × sinh(t √(g / l)) / √(g / l), which is 81 mrad after a tenth of a
+// second.
+test "a knock sets an upright pole turning at that many mrad/s" {
+  side = each(1, -1)
+  var pole = at_rest(0)
+  pole.knock(800 * side)
+  expect pole.milliradians() == 0
+  swing_for(edit pole, 10)
+  expect pole.milliradians() * side == 81
+}
+
 test "balanced means within 200 mrad" {
   expect at_rest(200).is_balanced() and at_rest(-200).is_balanced()
   expect not at_rest(201).is_balanced() and not at_rest(-201).is_balanced()

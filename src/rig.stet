@@ -2,7 +2,7 @@
 must only panic explicitly
 
 import ./cart { Cart, Push, leaves_room, slowed }
-import ./pole { Angle, Pole }
+import ./pole { Angle, Knock, Pole }
 
 // A run's commands are numbered upward from 1. Gaps are fine, since datagrams get lost.
 pub type Sequence = Int where it >= 0
@@ -80,8 +80,23 @@ pub fn Rig.tick(edit self) -> Push {
 }
 
 // `Pole.swing` in a form that a claim can call.
-fn swung(take hinged: Pole, push: Push) -> Pole {
+pub fn swung(take hinged: Pole, push: Push) -> Pole {
   hinged.swing(push)
+  hinged
+}
+
+pub fn Rig.knock(edit self, knock: Knock) {
+  // Only the pole feels it.
+  claim identical(@pole, knocked(old @pole, knock))
+  claim @cart == old @cart and @newest == old @newest
+  claim @is_guardian_driving == old @is_guardian_driving
+
+  @pole.knock(knock)
+}
+
+// `Pole.knock` in a form that a claim can call.
+pub fn knocked(take hinged: Pole, knock: Knock) -> Pole {
+  hinged.knock(knock)
   hinged
 }
 

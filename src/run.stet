@@ -1,10 +1,10 @@
-// One attempt at balancing: a rig that follows the clock, and the trace of what it does.
+// One try at balancing: a rig that follows the clock, and the trace of what it does.
 must only panic explicitly
 
 import ./cart
-import ./pole { Angle }
+import ./pole { Angle, Knock }
 import ./rig { Command, Rig, Verdict }
-import ./trace { Sample, Trace, run_ticks, ticks_per_sample }
+import ./trace { Sample, Trace, run_ticks, ticks_per_knock, ticks_per_sample }
 
 pub type Ending = time_up | stopped | shutdown
 
@@ -15,6 +15,7 @@ pub type Run {
   pub readonly rig: Rig,
   pub readonly trace: Trace,
   pub readonly phase: Phase = :waiting,
+  planned_knocks: List<Knock>,  // No reply may show these before they've come.
 }
   // Whenever the guardian is driving, the trace has an intervention to show for it.
   // It reaches up to the present.
@@ -56,7 +57,10 @@ pub spec fn ticks_by(run: Run, now: MonotonicTime) -> Int {
   max(min((now - since).ms() / 10, 6000), run.trace.elapsed)
 }
 
-pub fn new(tilt: Angle) -> Run { Run { rig: rig.new(tilt), trace: trace.new() } }
+// The pole gets one of `planned_knocks` every 5 seconds, for as long as they last.
+pub fn new(tilt: Angle, planned_knocks: [Knock] = []) -> Run {
+  Run { rig: rig.new(tilt), trace: trace.new(), planned_knocks }
+}
 
 // Whether the run is over at `now`, even if it hasn't been caught up that far.
 pub fn Run.has_ended_by(self, now: MonotonicTime) -> Bool {
@@ -104,11 +108,25 @@ pub fn caught_up(take run: Run, now: MonotonicTime) -> Run {
   run
 }
 
+spec fn pushed(before: Run, after: Run) -> Int {
+  after.rig.cart.velocity - before.rig.cart.velocity
+}
+
 fn Run.tick(edit self) {
   require @phase is not :ended(_)
 
   // The trace follows the rig tick for tick.
   claim Rig.tick.calls.size == 1
+
+  // A knock comes just before the tick that begins at each multiple of 5 s, and is recorded.
+  claim if old @trace.elapsed % 500 == 0
+      and @planned_knocks.get(old @trace.elapsed / 500 - 1) is some(knock) {
+    @trace.knocks == old @trace.knocks + [knock]
+      and identical(@rig.pole, rig.swung(rig.knocked(old @rig.pole, knock), pushed(old self, self)))
+  } else {
+    @trace.knocks == old @trace.knocks
+      and identical(@rig.pole, rig.swung(old @rig.pole, pushed(old self, self)))
+  }
 
   // A tick under the guardian goes to an intervention, and adds nothing to the score or the effort.
   // Any other tick scores exactly if the pole is balanced.
@@ -129,6 +147,12 @@ fn Run.tick(edit self) {
     records_spell(old self, self, ticks: 1, replaced: 0)
   } else {
     @trace.interventions == old @trace.interventions
+  }
+
+  if @trace.elapsed % ticks_per_knock == 0
+      and @planned_knocks.get(@trace.elapsed / ticks_per_knock - 1) is some(knock) {
+    @rig.knock(knock)
+    @trace.add_knock(knock)
   }
 
   was_guardian_driving = @rig.is_guardian_driving

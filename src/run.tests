@@ -66,6 +66,34 @@ test "an intervention that begins as a command arrives names that command" {
   expect run.trace.interventions == [Intervention { start: 34, cause, length: 3, replaced: 2 }]
 }
 
+test "a knock comes just before the tick that begins at 5 s, and every 5 s after" {
+  start = Clock.monotonic()
+  var run = new(0, [-800, 800, 800])
+  _ = run.drive(1, 0, start)
+  run.catch_up(start + 5009ms)
+  expect run.rig.pole.milliradians() == 0 and run.trace.knocks.is_empty()
+  run.catch_up(start + 5010ms)
+  expect run.rig.pole.milliradians() == -8 and run.trace.knocks == [-800]
+  run.catch_up(start + 10s)
+  expect run.trace.knocks == [-800]
+  run.catch_up(start + 10_010ms)
+  expect run.trace.knocks == [-800, 800]
+}
+
+test "knocks don't touch the cart, and come under the guardian too" (push: cart.Push) {
+  start = Clock.monotonic()
+  var knocked = new(40, List.filled(11, pole.max_knock)), calm = new(40)
+  expect knocked.drive(1, push, start) == calm.drive(1, push, start)
+  for second in 1..=60 {
+    knocked.catch_up(start + 1s * second)
+    calm.catch_up(start + 1s * second)
+    expect knocked.rig.cart == calm.rig.cart
+    expect (knocked.rig.pole == calm.rig.pole) == (second <= 5)
+  }
+
+  expect knocked.trace.knocks.size == 11
+}
+
 type Step { wait_ms: u8, sequence_change: Int where -2 <= it <= 5, push: cart.Push }
 
 test "the trace accounts for every verdict, and ignores stale commands" (steps: List<Step>) {

@@ -1,13 +1,16 @@
-// The record of one run: its score, its effort, its interventions and samples of its motion.
+// The record of one run: its score, its effort, its interventions, its knocks and samples of its
+// motion.
 must only panic explicitly
 
 import server/store
 import ./cart { Push }
+import ./pole { Knock }
 import ./rig { Command, Reading }
 
 // A run lasts a minute.
 pub const run_ticks = 60_000 / cart.tick_ms
 pub const ticks_per_sample = 50 / cart.tick_ms
+pub const ticks_per_knock = 5000 / cart.tick_ms
 
 pub type Ticks = Int where 0 <= it <= run_ticks
 
@@ -30,6 +33,7 @@ pub type Trace {
   pub readonly effort: Int = 0,      // The size of the student's push, added up over the ticks.
   pub readonly interventions: List<Intervention> = [],
   pub readonly samples: List<Sample> = [],
+  pub readonly knocks: List<Knock> = [],  // The first came at 5 s, the next at 10 s, and so on.
 }
   // The score never includes any of the guardian's time.
   claim @balanced + @interventions.sum(each => each.length) <= @elapsed
@@ -67,3 +71,5 @@ pub fn Trace.add_replaced_command(edit self) {
 }
 
 pub fn Trace.add_sample(edit self, sample: Sample) { @samples.push(sample) }
+
+pub fn Trace.add_knock(edit self, knock: Knock) { @knocks.push(knock) }

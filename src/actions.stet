@@ -1,6 +1,7 @@
 // Carries out the requests of a student who has logged in.
 import shared_state
 import ./archive { Archive, RunNumber, database }
+import ./conditions { Conditions }
 import ./lab { Benches, Lab }
 import ./link { Link }
 import ./pole { Angle }
@@ -11,7 +12,10 @@ import ./saving
 // Returns none if the run's link lost the request or its reply.
 pub fn perform(student: Str, action: Action) -> Reply? fails Refusal {
   // It does what was asked, and only ever to this student's bench and saved runs.
-  claim before Lab.start(_, who, link, _, _) { who == student and action == :start(link) }
+  claim before Lab.start(_, who, conditions, _, _, _) {
+    who == student and action == :start(conditions)
+  }
+
   claim before Lab.drive(_, who, number, command, _) {
     who == student and action == :drive(number, command)
   }
@@ -47,7 +51,7 @@ pub fn perform(student: Str, action: Action) -> Reply? fails Refusal {
   }
 
   reply: Reply? = match action {
-    :start(link) => start(student, link)
+    :start(conditions) => start(student, conditions)
     :drive(number, command) => drive(student, number, command)
     :stop(number) => stop(student, number)
     :list_runs => list_runs(student)
@@ -58,11 +62,21 @@ pub fn perform(student: Str, action: Action) -> Reply? fails Refusal {
   reply
 }
 
-fn start(student: Str, link: Link) -> Reply fails Refusal {
+fn start(student: Str, conditions: Conditions) -> Reply fails Refusal {
+  // The pole gets the knocks that the run's conditions call for.
+  claim before Lab.start(_, _, given, _, knocks, _) {
+    knocks.size == (if given.knock == 0 { 0 } else { 11 })
+      and every knock in knocks { knock.abs() == given.knock }
+  }
+
   if not saving.wait_for_save(student) { fail :not_saved }
   first_number = database.state().next_number(student)
   tilt = random_tilt()
-  shared_state.change(Benches, (all, _) => all.start(student, link, tilt, first_number))
+  knocks = conditions.random_knocks()
+  shared_state.change(
+    Benches,
+    (all, _) => all.start(student, conditions, tilt, knocks, first_number),
+  )
 }
 
 // Only motor commands and their replies go over the link, so a student can always stop a run.

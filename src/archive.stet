@@ -2,6 +2,7 @@
 import server/rules
 import server/saved_state
 import server/store
+import ./conditions { Conditions, KnockSize }
 import ./link { Link }
 import ./run { Ending }
 import ./trace { Trace }
@@ -12,7 +13,9 @@ pub const kept_runs = 200
 // Each student's runs are numbered from 1.
 pub type RunNumber = Int where it >= 1
 
-pub data Record { link: Link, ending: Ending, trace: Trace }
+pub data Record { link: Link, ending: Ending, trace: Trace, knock: KnockSize = 0 }
+
+pub fn Record.conditions(self) -> Conditions { Conditions { link: @link, knock: @knock } }
 
 pub type Archive { runs: store.Table<(Text, Int), Record> = store.Table() }
 

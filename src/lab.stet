@@ -4,15 +4,16 @@ part privacy
 import shared_state { SharedState, Table, Visitor }
 import ./archive { Record, RunNumber }
 import ./cart
+import ./conditions { Conditions }
 import ./link { Link }
-import ./pole { Angle }
+import ./pole { Angle, Knock }
 import ./protocol { Feedback, Refusal, Reply }
 import ./rig { Command }
 import ./run { Ending, Run, caught_up, offered }
 
 pub shared port Benches = SharedState<Lab>
 
-data Bench { number: RunNumber, link: Link, run: Run, is_saved: Bool = false }
+data Bench { number: RunNumber, conditions: Conditions, run: Run, is_saved: Bool = false }
 
 pub type Lab { benches: Table<Text, Bench> = Table() }
 
@@ -31,8 +32,9 @@ spec fn leaves_others_alone(before: Lab, after: Lab, student: Str) -> Bool {
 pub fn Lab.start(
   edit self,
   student: Str,
-  link: Link,
+  conditions: Conditions,
   tilt: Angle,
+  knocks: [Knock],
   first_number: RunNumber,
 ) -> Reply {
   claim leaves_others_alone(old self, self, student)
@@ -40,32 +42,35 @@ pub fn Lab.start(
   // A run keeps its bench until it's on disk, and then a START always gives a fresh one.
   claim if (old @benches).get(student) is some(was) and not was.is_saved {
     identical(self, old self)
-      and (result == :busy(was.number) or result == :started(was.number, link))
+      and (result == :busy(was.number) or result == :started(was.number, conditions))
   } else {
-    result is :started(started, _)
-      and identical(@benches.at(student), Bench { number: started, link, run: run.new(tilt) })
+    result is :started(started, _) and identical(@benches.at(student), Bench {
+      number: started,
+      conditions,
+      run: run.new(tilt, knocks),
+    })
   }
 
   var number = first_number
   if @benches.get(student) is some(bench) {
     if not bench.is_saved {
-      is_repeat = bench.run.phase is :waiting and bench.link == link
-      return if is_repeat { :started(bench.number, link) } else { :busy(bench.number) }
+      is_repeat = bench.run.phase is :waiting and bench.conditions == conditions
+      return if is_repeat { :started(bench.number, conditions) } else { :busy(bench.number) }
     }
 
     number = bench.number + 1
   }
 
-  @benches.put(student, Bench { number, link, run: run.new(tilt) })
-  :started(number, link)
+  @benches.put(student, Bench { number, conditions, run: run.new(tilt, knocks) })
+  :started(number, conditions)
 }
 
 pub fn Lab.link(self, student: Str, number: RunNumber) -> Link? {
   claim (result is not none) == (@benches.get(student)?.number == number)
-  claim if result is some(link) { link == @benches.at(student).link }
+  claim if result is some(link) { link == @benches.at(student).conditions.link }
 
   bench = try @benches.get(student)
-  if bench.number == number { bench.link } else { none }
+  if bench.number == number { bench.conditions.link } else { none }
 }
 
 // Whether this reading tells the truth about a command, given the run before and after it.
@@ -175,14 +180,15 @@ pub fn Lab.finished_run(edit self, student: Str, now: MonotonicTime) -> (RunNumb
   // What's saved is this student's run, right up to its end.
   claim (old @benches).get(student) is some(was)
     and result.0 == was.number
-    and result.1.link == was.link
+    and result.1.conditions() == was.conditions
     and identical(result.1.trace, caught_up(was.run, now).trace)
     and caught_up(was.run, now).phase == :ended(result.1.ending)
 
   edit bench = @benches.at_to_edit(student)
   bench.run.catch_up(now)
   :ended(ending) = bench.run.phase else panic("a run that needs saving has ended")
-  (bench.number, Record { link: bench.link, ending, trace: bench.run.trace })
+  Conditions { link, knock } = bench.conditions
+  (bench.number, Record { link, knock, ending, trace: bench.run.trace })
 }
 
 pub fn Lab.mark_saved(edit self, student: Str) {

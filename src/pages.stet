@@ -17,9 +17,10 @@ pub fn line_count(record: Record) -> Int {
 // The summary as README.md gives it. A tick is 10 ms.
 spec fn summary_text(record: Record) -> [u8] {
   (whole, spells) = (record.trace, record.trace.interventions)
+  knock = if record.knock == 0 { "" } else { " knock={record.knock}" }
   "summary why={record.ending.name} ms={whole.elapsed * 10} balance_ms={whole.balanced * 10} "
     + "guardian_ms={spells.sum(spell => spell.length) * 10} effort={whole.effort / 100} "
-    + "interventions={spells.size} delay={record.link.delay_ms} loss={record.link.loss}\n"
+    + "interventions={spells.size} delay={record.link.delay_ms} loss={record.link.loss}{knock}\n"
 }
 
 spec fn line_text(record: Record, index: Int) -> [u8] {
@@ -98,7 +99,7 @@ fn summary_line(record: Record) -> Text {
   effort = whole.effort * cart.tick_ms / 1000  // in mm/s
   "summary why={record.ending.name} ms={milliseconds(whole.elapsed)} "
     + "balance_ms={milliseconds(whole.balanced)} guardian_ms={milliseconds(whole.guardian_ticks())} "
-    + "effort={effort} interventions={whole.interventions.size} {record.link.describe()}\n"
+    + "effort={effort} interventions={whole.interventions.size} {record.conditions().describe()}\n"
 }
 
 fn intervention_line(spell: Intervention) -> Text {

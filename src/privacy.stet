@@ -4,7 +4,7 @@ part of lab
 
 // All that a request can ask of the lab. Add a case for each new method that takes a student.
 pub type Question =
-  | start(Link, tilt: Angle, first_number: RunNumber)
+  | start(Conditions, tilt: Angle, knocks: List<Knock>, first_number: RunNumber)
   | link(RunNumber)
   | drive(RunNumber, Command)
   | stop(RunNumber)
@@ -15,7 +15,8 @@ type Outcome = replied(Reply) | refused(Refusal) | link(Link?) | needs_saving(Bo
 fn Lab.outcome(edit self, student: Str, question: Question, now: MonotonicTime) -> Outcome
     fails nothing {
   match question {
-    :start(link, tilt, first_number) => :replied(@start(student, link, tilt, first_number))
+    :start(conditions, tilt, knocks, first_number) =>
+      :replied(@start(student, conditions, tilt, knocks, first_number))
     :link(number) => :link(@link(student, number))
     :drive(number, command) =>
       :replied(@drive(student, number, command, now) catch reason { return :refused(reason) })

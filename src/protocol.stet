@@ -3,6 +3,7 @@ must only panic explicitly
 
 import ./archive { Record, RunNumber }
 import ./cart { Push }
+import ./conditions { Conditions, KnockSize }
 import ./link { DelayMs, Link, Percent }
 import ./pages
 import ./rig { Command, Reading, Sequence, Verdict }
@@ -16,7 +17,7 @@ pub const max_request_size = 512
 pub type Request = log_in(token: Text) | in_session(key: Text, action: Action)
 
 pub type Action =
-  | start(Link)
+  | start(Conditions)
   | drive(RunNumber, Command)
   | stop(RunNumber)
   | list_runs
@@ -34,7 +35,7 @@ pub fn parse(datagram: [u8]) -> Request? {
   words = (try datagram.utf8()).words().list()
   match words {
     ["LOGIN", token] => :log_in(token)
-    ["START", key, ..] => :in_session(key, :start(try parse_link(words[2..])))
+    ["START", key, ..] => :in_session(key, :start(try parse_conditions(words[2..])))
     ["DRIVE", key, number, sequence, push] => {
       :in_session(key, :drive(try parse_run(number), try parse_command(sequence, push)))
     }
@@ -48,19 +49,20 @@ pub fn parse(datagram: [u8]) -> Request? {
   }
 }
 
-fn parse_link(options: [Str]) -> Link? {
-  var delay_ms: DelayMs? = none, loss: Percent? = none
+fn parse_conditions(options: [Str]) -> Conditions? {
+  var delay_ms: DelayMs? = none, loss: Percent? = none, knock: KnockSize? = none
   for option in options {
     (name, value) = option.cut('=')
     number = try (try value).to_int()
     match name {
       "delay" if delay_ms is none => delay_ms = try DelayMs.of(number)
       "loss" if loss is none => loss = try Percent.of(number)
+      "knock" if knock is none => knock = try KnockSize.of(number)
       else => return none
     }
   }
 
-  Link { delay_ms: delay_ms else 0, loss: loss else 0 }
+  Conditions { link: Link { delay_ms: delay_ms else 0, loss: loss else 0 }, knock: knock else 0 }
 }
 
 fn parse_run(word: Str) -> RunNumber? { RunNumber.of(try word.to_int()) }
@@ -73,7 +75,7 @@ fn parse_command(sequence: Str, push: Str) -> Command? {
 
 pub type Reply =
   | welcome(key: Text)
-  | started(RunNumber, Link)
+  | started(RunNumber, Conditions)
   | busy(RunNumber)
   | reading(Feedback)
   | ended(RunNumber, Ending)
@@ -120,7 +122,7 @@ pub fn format(reply: Reply) -> Text {
 
   match reply {
     :welcome(key) => "WELCOME {key}\n"
-    :started(number, link) => "STARTED run={number} {link.describe()}\n"
+    :started(number, conditions) => "STARTED run={number} {conditions.describe()}\n"
     :busy(number) => "BUSY run={number}\n"
     :reading(Feedback { run: number, sequence, verdict, time, reading, interventions }) => {
       "READING run={number} seq={sequence} command={verdict.name} t={milliseconds(time)} "

@@ -17,14 +17,17 @@ test "a number that's out of range is refused, and not clamped" {
     "START k delay=501",
     "START k delay=-1",
     "START k loss=101",
+    "START k knock=2001",
+    "START k knock=-1",
   )
   expect parse(request) is none
 }
 
-test "a link's options come in any order, but only once" {
-  expect parse("START k loss=5 delay=40")
-    == :in_session("k", :start(Link { delay_ms: 40, loss: 5 }))
-  expect parse("START k {each("loss=5 loss=5", "loss", "loss=", "jitter=5")}") is none
+test "a run's options come in any order, but only once" {
+  expect parse("START k loss=5 knock=2000 delay=40")
+    == :in_session("k", :start(Conditions { link: Link { delay_ms: 40, loss: 5 }, knock: 2000 }))
+  expect parse("START k {each("loss=5 loss=5", "knock=0 knock=0", "loss", "loss=", "jitter=5")}")
+    is none
 }
 
 test "no reply can be taken for a request" (reply: Reply, reason: Refusal) {

@@ -1,16 +1,20 @@
-// Carries out the requests of a student who has logged in.
+// Carries out the requests of someone who has logged in. An instructor can do all that a student
+// can, so `student` may name one.
 import shared_state
 import ./archive { Archive, RunNumber, database }
 import ./conditions { Conditions }
+import ./grading { Task, TaskName, Terms }
 import ./lab { Benches, Lab }
 import ./link { Link }
+import ./pending { Changes, Pending }
 import ./pole { Angle }
 import ./protocol { Action, Refusal, Reply }
 import ./rig { Command }
+import ./roster { Roster }
 import ./saving
 
 // Returns none if the run's link lost the request or its reply.
-pub fn perform(student: Str, action: Action) -> Reply? fails Refusal {
+pub fn perform(roster: Roster, student: Str, action: Action) -> Reply? fails Refusal {
   // It does what was asked, and only ever to this student's bench and saved runs.
   claim before Lab.start(_, who, conditions, _, _, _) {
     who == student and action == :start(conditions)
@@ -26,6 +30,13 @@ pub fn perform(student: Str, action: Action) -> Reply? fails Refusal {
   claim before Archive.span(_, who) { who == student }
   claim before Archive.next_number(_, who) { who == student }
   claim before Archive.record(_, who, _) { who == student }
+
+  // Only an instructor sets or closes a task.
+  claim before Changes.propose(_, name, task) {
+    roster.is_instructor(student)
+      and action
+        == if task.is_closed { Action.close(name) } else { Action.assign(name, task.terms) }
+  }
 
   // A command or a STOP takes effect at the time that it reaches the rig.
   claim before Lab.drive(_, _, _, _, now) { last Clock.monotonic returned time and time == now }
@@ -50,16 +61,27 @@ pub fn perform(student: Str, action: Action) -> Reply? fails Refusal {
       and (after Lab.stop returned _ { saving.wait_for_save(student) returned true })
   }
 
+  if is_for_instructors(action) and not roster.is_instructor(student) { fail :forbidden }
   reply: Reply? = match action {
     :start(conditions) => start(student, conditions)
     :drive(number, command) => drive(student, number, command)
     :stop(number) => stop(student, number)
     :list_runs => list_runs(student)
     :fetch_trace(number, from_line) => fetch_trace(student, number, from_line)
+    :assign(name, terms) => assign(name, terms)
+    :close(name) => close(name)
+    :show_task(name) => :terms(name, saved_task(name))
   }
 
   if reply is some(:ended(_, _)) and not saving.wait_for_save(student) { fail :not_saved }
   reply
+}
+
+fn is_for_instructors(action: Action) -> Bool {
+  match action {
+    :assign(_, _) | :close(_) => true
+    :start(_) | :drive(_, _) | :stop(_) | :list_runs | :fetch_trace(_, _) | :show_task(_) => false
+  }
 }
 
 fn start(student: Str, conditions: Conditions) -> Reply fails Refusal {
@@ -124,4 +146,34 @@ fn random_tilt() -> Angle {
 
   size = 20 + Random.below(31)
   if Random.below(2) == 0 { size } else { -size }
+}
+
+// ## Tasks
+
+fn assign(name: TaskName, terms: Terms) -> Reply fails Refusal {
+  claim if succeeds { result is :terms(_, task) and task.terms == terms }
+
+  if database.state().task(name) is none { propose(name, Task { terms }) }
+  task = saved_task(name)
+  if task.terms != terms { fail :taken }
+  :terms(name, task)
+}
+
+fn close(name: TaskName) -> Reply fails Refusal {
+  task = saved_task(name)
+  if not task.is_closed { propose(name, Task { ..task, is_closed: true }) }
+  :terms(name, saved_task(name))
+}
+
+fn propose(name: TaskName, task: Task) {
+  shared_state.change(Pending, (all, _) => all.propose(name, task))
+}
+
+// The task as it is on disk, once no change to it is waiting.
+fn saved_task(name: TaskName) -> Task fails Refusal {
+  claim before Archive.task(_, asked) { asked == name and saving.wait_for_task(name) returned true }
+  claim if succeeds { last Archive.task returned some(saved) and saved == result }
+
+  if not saving.wait_for_task(name) { fail :not_saved }
+  database.state().task(name) else fail :no_task
 }

@@ -1,8 +1,9 @@
-// The finished runs, which are kept on disk.
+// The finished runs and the tasks, which are kept on disk.
 import server/rules
 import server/saved_state
 import server/store
 import ./conditions { Conditions, KnockSize }
+import ./grading { Task, TaskName }
 import ./link { Link }
 import ./run { Ending }
 import ./trace { Trace }
@@ -17,7 +18,10 @@ pub data Record { link: Link, ending: Ending, trace: Trace, knock: KnockSize = 0
 
 pub fn Record.conditions(self) -> Conditions { Conditions { link: @link, knock: @knock } }
 
-pub type Archive { runs: store.Table<(Text, Int), Record> = store.Table() }
+pub type Archive {
+  runs: store.Table<(Text, Int), Record> = store.Table(),
+  tasks: store.Table<Text, Task> = store.Table(),
+}
 
 pub Archive is store.Tables
 
@@ -31,6 +35,14 @@ pub Archive is saved_state.Stored {
 
     kept = tx.keeps_rule("a saved run never changes, and only goes to make room", are_kept)
     proved require kept
+
+    are_fixed = after.tasks.all_changes(before.tasks, (_, was, now) => {
+      earlier = was else return true
+      now is some(later) and earlier.may_become(later)
+    })
+
+    fixed = tx.keeps_rule("a task's terms never change, and it never reopens", are_fixed)
+    proved require fixed
   }
 }
 
@@ -89,4 +101,23 @@ pub fn save(student: Str, number: RunNumber, record: Record) {
   }
 
   database.change(rules.no_caller(), (archive, _) => archive.add(student, number, record))
+}
+
+// ## Tasks
+
+pub fn Archive.task(self, name: TaskName) -> Task? {
+  claim result == @tasks.row(name)
+
+  @tasks.get(name)
+}
+
+// Sets a new task, or closes one. As with a run, doing that again changes nothing.
+fn Archive.put_task(edit self, name: TaskName, task: Task) {
+  if @tasks.get(name) is some(was) and not was.may_become(task) { return }
+  @tasks.put(name, task)
+}
+
+// Returns once the task is on disk.
+pub fn save_task(name: TaskName, task: Task) {
+  database.change(rules.no_caller(), (archive, _) => archive.put_task(name, task))
 }

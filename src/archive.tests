@@ -1,3 +1,7 @@
+import ./grading { Terms }
+
+const lab1 = Terms { attempts: 2, conditions: Conditions {} }
+
 fn record(ending: Ending) -> Record { Record { link: Link {}, ending, trace: trace.new() } }
 
 test "each student keeps their newest runs, whatever the others do" {
@@ -23,11 +27,34 @@ test "a repeated save changes nothing" {
 fn is_allowed(make_edit: fn(edit Archive)) -> Bool {
   var before = Archive {}
   before.add("ann", 1, record(:stopped))
+  is_allowed_after(before, make_edit)
+}
 
+fn is_allowed_after(before: Archive, make_edit: fn(edit Archive)) -> Bool {
   var after = copy before, tx = saved_state.fake_tx("", Moment.epoch())
   make_edit(edit after)
   saved_state.run_rules(before, after, edit tx)
   tx.broken_rule is none
+}
+
+test "the store lets a task close, and refuses any other change to it" {
+  task = Task { terms: lab1, is_closed: each(false, true) }
+  var before = Archive {}
+  before.put_task("lab1", task)
+
+  expect is_allowed_after(before, archive => archive.tasks.put("lab1", Task {
+    ..task,
+    is_closed: true,
+  }))
+
+  expect is_allowed_after(before, archive => archive.tasks.put("lab1", Task { terms: lab1 }))
+    == not task.is_closed
+  expect not is_allowed_after(before, archive => archive.tasks.remove("lab1"))
+  other = each(Terms { ..lab1, attempts: 3 }, Terms { ..lab1, conditions: Conditions { knock: 1 } })
+  expect not is_allowed_after(before, archive => archive.tasks.put("lab1", Task {
+    ..task,
+    terms: other,
+  }))
 }
 
 test "the store refuses to change a run, or to remove it except for its student's 201st" {

@@ -12,9 +12,10 @@ import server/saved_state
 import ./actions
 import ./archive { database }
 import ./lab { Benches }
+import ./pending { Pending }
 import ./pole
 import ./rig
-import ./roster
+import ./roster { Roster }
 import ./run
 import ./saving
 import ./server
@@ -33,37 +34,42 @@ claim never uses trace.Trace.add_student_tick except [run.Run.tick]
 // that there's no way around them.
 claim never uses actions.perform except [server.answer]
 claim never uses Benches except [actions.perform, saving.keep_saving, saving.end_and_save_all]
+claim never uses Pending except [actions.perform, saving.keep_saving, saving.end_and_save_all]
 claim never uses archive.Archive.record except [actions.perform]
 claim never uses Udp.reply except [server.handle]
 
 data Options is cli.Cli {
   listen: net.Address,  // where students send their datagrams
-  roster: cli.File,     // the students, with a line "NAME 0 TOKEN" for each
-  data: cli.File?,      // the folder for finished runs (data by default)
+  roster: cli.File,     // the class, with a line "NAME ROLE TOKEN" for each (1 is an instructor)
+  data: cli.File?,      // the folder for finished runs and tasks (data by default)
 }
 
 fn main() {
   system.private_file_modes()  // so that this machine's other users can't read the traces
   options = cli.read<Options>("pendulum")
-  tokens = roster.read(options.roster.path())
+  class = roster.read(options.roster.path())
   folder: Path = options.data?.path() else "data"
   with saved_state.Store = database.open_in(folder),
       Logins = sessions.new(),
       Benches = lab.new(),
+      Pending = pending.new(),
       rate.Rates = rate.Meter.new() {
-    database.upkeep().run(() => serve_until_stopped(options.listen, tokens))
+    database.upkeep().run(() => serve_until_stopped(options.listen, class))
   }
 }
 
-fn serve_until_stopped(address: net.Address, tokens: config.Tokens) {
+fn serve_until_stopped(address: net.Address, class: Roster) {
   _serving = serving.begin()
   socket = net.listen_udp(address.host, address.port)
   Console.line("listening on {address}")
   (was_told_to_stop, _, _) = tasks.race(
-    () => server.serve(socket, tokens),
+    () => server.serve(socket, class),
     saving.keep_saving,
     () => { _ = Signal.wait_for_term() },
   )
-  if not saving.end_and_save_all() { fail config.exit_error(1, "some runs couldn't be saved") }
+  if not saving.end_and_save_all() {
+    fail config.exit_error(1, "some runs or tasks couldn't be saved")
+  }
+
   if not was_told_to_stop { fail config.exit_error(1, "the socket failed") }
 }

@@ -9,7 +9,9 @@ with scenarios
 fn token_of(student: Str) -> Text { "token-of-{student}-0123456789" }
 
 fn with_server(scenario: fn()) {
-  roster = ["ann", "bob", "cy"].map(student => "{student} 0 {token_of(student)}\n").join("")
+  roster = [("cy", 0), ("prof", 1), ("ann", 0), ("bob", 0)]
+    .map(((name, role)) => "{name} {role} {token_of(name)}\n")
+    .join("")
   scenarios.run(
     main,
     settings: ["--listen", "127.0.0.1:8090", "--roster", "roster"],
@@ -657,6 +659,99 @@ test "STOPs and STARTs that cross save the run once, and don't lose the next" {
     expect number(clients[0].ask("START"), "run") == 2
     expect clients[0].ask("STOP", "2") == "ENDED run=2 why=stopped"
     expect clients[0].ask("RUNS") == "SAVED first=1 last=2"
+  })
+}
+
+// ## Setting tasks
+
+const lab1 = "lab1 attempts=2 delay=40 knock=800"
+const lab1_open = "TERMS task=lab1 state=open attempts=2 delay=40 loss=0 knock=800"
+const lab1_closed = "TERMS task=lab1 state=closed attempts=2 delay=40 loss=0 knock=800"
+
+test "an instructor sets a task once, and closes it for good" {
+  with_server(() => {
+    prof = log_in("prof")
+    ann = log_in("ann")
+    expect prof.ask("ASSIGN", lab1) == lab1_open
+    expect prof.ask("ASSIGN", "{lab1} loss=0") == lab1_open
+    expect ann.ask("TASK", "lab1") == lab1_open
+    expect prof.ask("ASSIGN", "lab1 attempts=3 delay=40 knock=800") == "ERR taken"
+    expect prof.ask("ASSIGN", "{lab1} loss=1") == "ERR taken"
+    for wrong in [
+      "lab1 attempts=11",
+      "lab1 delay=40",
+      "lab1 attempts=2 knock=2001",
+      "Lab1 attempts=2",
+    ] {
+      expect prof.ask("ASSIGN", wrong) == "ERR syntax"
+    }
+
+    expect ann.ask("ASSIGN", lab1) == "ERR forbidden"
+    expect ann.ask("ASSIGN", "lab2 attempts=1") == "ERR forbidden"
+    expect ann.ask("CLOSE", "lab1") == "ERR forbidden"
+    expect ann.ask("TASK", "lab2") == "ERR no_task" and prof.ask("CLOSE", "lab2") == "ERR no_task"
+    expect ann.ask("TASK", "lab1") == lab1_open
+
+    for _ in 0..2 { expect prof.ask("CLOSE", "lab1") == lab1_closed }
+    power_loss()
+    start([])
+    again = log_in("prof")
+    expect again.ask("ASSIGN", lab1) == lab1_closed
+    expect again.ask("ASSIGN", "lab2 attempts=1")
+      == "TERMS task=lab2 state=open attempts=1 delay=0 loss=0 knock=0"
+  })
+}
+
+test "only role 1 is an instructor" {
+  role = each(0, 1, 2, 11)
+  with_server(() => {
+    expect start_with_roster("dee {role} {token_of("dee")}\n") is none
+    expect log_in("dee").ask("ASSIGN", lab1) == if role == 1 { lab1_open } else { "ERR forbidden" }
+  })
+}
+
+test "a change to a task isn't shown until the disk takes it, and holds up no motor commands" {
+  fault = each(scenarios.DiskFault.full, scenarios.DiskFault.slow(8s))
+  with_server(() => {
+    prof = log_in("prof")
+    ann = log_in("ann")
+    _ = ann.ask("START")
+    for (verb, rest, terms) in [("ASSIGN", lab1, lab1_open), ("CLOSE", "lab1", lab1_closed)] {
+      set_disk_fault(fault)
+      for _ in 0..2 { expect prof.ask(verb, rest) == "ERR not_saved" }
+      expect prof.ask("ASSIGN", "lab1 attempts=3") == "ERR not_saved"
+      expect ann.ask("TASK", "lab1") == "ERR not_saved"
+      expect send("ann", "DRIVE {ann.key} 1 1 0", limit: 1ms).starts_with("READING")
+
+      set_disk_fault(:ok)
+      wait(20s)
+      expect ann.ask("TASK", "lab1") == terms
+    }
+  })
+}
+
+test "of several terms that arrive together for one name, exactly one is set" {
+  with_server(() => {
+    clients = List.filled_by(3, i => Client { socket: "s{i}", key: log_in_from("s{i}", "prof") })
+    replies = simulate(
+      only: [],
+      () => tasks.map_index(3, i => clients[i].ask("ASSIGN", "lab1 attempts={i + 1}")),
+    )
+    expect replies.count(reply => reply == "ERR taken") == 2
+    expect replies.has(clients[0].ask("TASK", "lab1"))
+  })
+}
+
+test "whatever fails, a task that was confirmed as set or closed stays so" {
+  with_server(() => {
+    prof = log_in("prof")
+    (assigned, closed) = simulate(() => (prof.ask("ASSIGN", lab1), prof.ask("CLOSE", "lab1")))
+
+    power_loss()
+    start([])
+    later = Client { socket: "later", key: log_in_from("later", "ann") }.ask("TASK", "lab1")
+    if assigned.starts_with("TERMS") { expect later == lab1_open or later == lab1_closed }
+    if closed == lab1_closed { expect later == lab1_closed }
   })
 }
 

@@ -4,6 +4,7 @@ must only panic explicitly
 import ./archive { Record, RunNumber }
 import ./cart { Push }
 import ./conditions { Conditions, KnockSize }
+import ./grading { AttemptCount, Task, TaskName, Terms }
 import ./link { DelayMs, Link, Percent }
 import ./pages
 import ./rig { Command, Reading, Sequence, Verdict }
@@ -22,8 +23,13 @@ pub type Action =
   | stop(RunNumber)
   | list_runs
   | fetch_trace(run: RunNumber, from_line: Size)
+  | assign(TaskName, Terms)
+  | close(TaskName)
+  | show_task(TaskName)
 
-const verbs: List<Text> = ["LOGIN", "START", "DRIVE", "STOP", "RUNS", "TRACE"]
+const verbs: List<Text> = [
+  "LOGIN", "START", "DRIVE", "STOP", "RUNS", "TRACE", "ASSIGN", "CLOSE", "TASK",
+]
 
 // Whether a datagram is meant for this server. No reply begins with a verb, so two servers can't be
 // tricked into answering each other forever.
@@ -45,6 +51,11 @@ pub fn parse(datagram: [u8]) -> Request? {
     ["TRACE", key, number, from] => {
       :in_session(key, :fetch_trace(try parse_run(number), try Size.of(try from.to_int())))
     }
+    ["ASSIGN", key, name, ..] => {
+      :in_session(key, :assign(try TaskName.of(name), try parse_terms(words[3..])))
+    }
+    ["CLOSE", key, name] => :in_session(key, :close(try TaskName.of(name)))
+    ["TASK", key, name] => :in_session(key, :show_task(try TaskName.of(name)))
     else => none
   }
 }
@@ -65,6 +76,14 @@ fn parse_conditions(options: [Str]) -> Conditions? {
   Conditions { link: Link { delay_ms: delay_ms else 0, loss: loss else 0 }, knock: knock else 0 }
 }
 
+fn parse_terms(options: [Str]) -> Terms? {
+  [attempts] = options.filter_map(option => option.strip_prefix("attempts="))[..] else return none
+  Terms {
+    attempts: try AttemptCount.of(try attempts.to_int()),
+    conditions: try parse_conditions(options.filter(option => not option.starts_with("attempts="))),
+  }
+}
+
 fn parse_run(word: Str) -> RunNumber? { RunNumber.of(try word.to_int()) }
 
 fn parse_command(sequence: Str, push: Str) -> Command? {
@@ -82,6 +101,7 @@ pub type Reply =
   | saved(first: RunNumber, last: RunNumber)
   | none_saved
   | page(run: RunNumber, record: Record, from_line: Size)
+  | terms(TaskName, Task)
 
 // The answer to a motor command. It counts the interventions so far, so a student learns of one
 // even if it came between two commands, or its reply was lost.
@@ -101,7 +121,10 @@ pub type Refusal =
   | bad_key    // The key isn't one that this address was given.
   | slow_down  // There have been too many requests.
   | no_run     // The student has no such run.
-  | not_saved  // The run has ended, but the disk hasn't taken it yet.
+  | not_saved  // The disk hasn't yet taken a finished run, or a change to a task.
+  | forbidden  // Only an instructor may ask that.
+  | no_task    // No task has that name.
+  | taken      // A task has that name already, and other terms.
 
 // A reading as README.md gives it.
 spec fn reading_text(feedback: Feedback) -> [u8] {
@@ -132,6 +155,11 @@ pub fn format(reply: Reply) -> Text {
     :saved(first, last) => "SAVED first={first} last={last}\n"
     :none_saved => "SAVED none\n"
     :page(number, record, from_line) => pages.page(number, record, from_line)
+    :terms(name, Task { terms, is_closed }) => {
+      state = if is_closed { "closed" } else { "open" }
+      "TERMS task={name} state={state} attempts={terms.attempts} "
+        + "{terms.conditions.link.describe()} knock={terms.conditions.knock}\n"
+    }
   }
 }
 

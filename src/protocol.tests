@@ -30,6 +30,21 @@ test "a run's options come in any order, but only once" {
     is none
 }
 
+test "a task needs one number of attempts, and a name of up to 20 plain characters" {
+  expect parse("ASSIGN k 0-9-abcdefghijklmnoz knock=5 attempts=10")
+    == :in_session("k", :assign("0-9-abcdefghijklmnoz", Terms {
+      attempts: 10,
+      conditions: Conditions { knock: 5 },
+    }))
+
+  options = each("", "attempts=0", "attempts=", "attempts=1 attempts=1", "attempts=1 task=a")
+  expect parse("ASSIGN k a {options}") is none
+  name = each("a".repeat(21), "a_b", "é", "a=1")
+  for request in ["ASSIGN k {name} attempts=1", "CLOSE k {name}", "TASK k {name}"] {
+    expect parse(request) is none
+  }
+}
+
 test "no reply can be taken for a request" (reply: Reply, reason: Refusal) {
   expect not is_request(format(reply)) and not is_request(refusal(reason))
 }

@@ -2,9 +2,15 @@
 import io
 import server/config
 
+const instructor_role = 1
+
+pub type Roster { pub readonly tokens: config.Tokens, instructors: Set<Text> }
+
+pub fn Roster.is_instructor(self, name: Str) -> Bool { @instructors.has(name) }
+
 // `config.Tokens` lets a name have several tokens and doesn't say how many, so this reads the file
 // a second time for its names. A pipe would be empty by then.
-pub fn read(file: Path) -> config.Tokens {
+pub fn read(file: Path) -> Roster {
   if io.stat(file) is some(stat) and stat.kind is not :file {
     fail config.invalid("--roster", "it has to be an ordinary file")
   }
@@ -14,7 +20,7 @@ pub fn read(file: Path) -> config.Tokens {
     fail config.invalid("--roster", "{name} is on two lines, and each student needs their own name")
   }
 
-  tokens
+  Roster { tokens, instructors: Set.of(tokens.names_with(instructor_role)) }
 }
 
 fn repeated_name(text: Str) -> Text? {

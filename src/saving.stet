@@ -1,5 +1,5 @@
-// Moves finished runs from the benches to the archive. A run stays on its bench until it's on disk,
-// so a failed save is tried again.
+// Moves finished runs and changes to tasks into the archive. Each stays where it is until it's on
+// disk, so a failed save is tried again.
 //
 // Requests never write to the store themselves. A write can't be interrupted, so they would pile up
 // without limit behind a disk that stalls.
@@ -7,49 +7,70 @@ import serving
 import shared_state
 import tasks
 import ./archive
+import ./grading { TaskName }
 import ./lab { Benches, Lab }
+import ./pending { Pending }
 
 const max_wait = 1s
-const run_ended = tasks.Notify.new()
+const work_added = tasks.Notify.new()
 const run_saved = tasks.Notify.new()
+const task_saved = tasks.Notify.new()
+
+type Unsaved = run(student: Text) | task(TaskName)
 
 // If the student's run has ended, waits for it to be saved. Returns false if that takes too long.
 pub fn wait_for_save(student: Str) -> Bool {
   claim if result { last Lab.needs_saving(_, student, _) returned false }
 
   if not needs_saving(student) { return true }
-  run_ended.wake_all()
+  work_added.wake_all()
   run_saved.derive_from_text(student).wait_until(max_wait, () => not needs_saving(student))
+}
+
+// The same, for a task that's being set or closed.
+pub fn wait_for_task(name: TaskName) -> Bool {
+  claim if result { last pending.Changes.has(_, name) returned false }
+
+  if not is_pending(name) { return true }
+  work_added.wake_all()
+  task_saved.derive_from_text(name).wait_until(max_wait, () => not is_pending(name))
 }
 
 // Runs until it's canceled. It looks every second, since a run can end while its student is silent.
 pub fn keep_saving() {
   while not tasks.is_canceled() {
-    has_work = run_ended.wait_until(1s, () => not students_to_save().is_empty())
-    if has_work and not save_all_ended() { _ = tasks.sleep(1s) }
+    has_work = work_added.wait_until(1s, () => not all_unsaved().is_empty())
+    if has_work and not save_all() { _ = tasks.sleep(1s) }
   }
 }
 
-// For a shutdown. Returns whether every run is on disk.
+// For a shutdown. Returns whether everything is on disk.
 pub fn end_and_save_all() -> Bool {
   shared_state.change(Benches, (all, _) => all.end_all(:shutdown, Clock.monotonic()))
-  save_all_ended()
+  save_all()
 }
 
 fn needs_saving(student: Str) -> Bool {
   shared_state.read(Benches, all => all.needs_saving(student, Clock.monotonic()))
 }
 
-fn students_to_save() -> List<Text> {
-  shared_state.read(Benches, all => all.students_to_save(Clock.monotonic()))
+fn is_pending(name: TaskName) -> Bool { shared_state.read(Pending, all => all.has(name)) }
+
+fn all_unsaved() -> List<Unsaved> {
+  students = shared_state.read(Benches, all => all.students_to_save(Clock.monotonic()))
+  names = shared_state.read(Pending, all => all.names())
+  students.map(student => Unsaved.run(student)) + names.map(name => Unsaved.task(name))
 }
 
 // The saves run together so that they share a sync. Returns whether they all succeeded.
-fn save_all_ended() -> Bool {
-  outcomes = tasks.map(students_to_save(), student => {
-    tasks.isolated(() => save(student)) catch e {
+fn save_all() -> Bool {
+  outcomes = tasks.map(all_unsaved(), unsaved => {
+    tasks.isolated(() => match unsaved {
+      :run(student) => save_run(student)
+      :task(name) => save_task(name)
+    }) catch e {
       if serving.allow_log_lines(1, 1, Clock.now().ms()) > 0 {
-        Log.line("couldn't save a run: {e}")
+        Log.line("couldn't save a {if unsaved is :run(_) { "run" } else { "task" }}: {e}")
       }
 
       return false
@@ -61,7 +82,7 @@ fn save_all_ended() -> Bool {
   not outcomes.has(false)
 }
 
-fn save(student: Str) {
+fn save_run(student: Str) {
   // A run is filed under its own student and number, just as it left the bench.
   claim before archive.save(owner, number, record) {
     owner == student
@@ -79,5 +100,18 @@ fn save(student: Str) {
   shared_state.change(Benches, (all, tx) => {
     all.mark_saved(student)
     tx.wake_all(run_saved.derive_from_text(student))
+  })
+}
+
+fn save_task(name: TaskName) {
+  // A change only stops being pending once it's on disk.
+  claim before pending.Changes.mark_saved(_, saved) {
+    saved == name and archive.save_task(name) returned _
+  }
+
+  archive.save_task(name, shared_state.read(Pending, all => all.task(name)))
+  shared_state.change(Pending, (all, tx) => {
+    all.mark_saved(name)
+    tx.wake_all(task_saved.derive_from_text(name))
   })
 }

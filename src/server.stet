@@ -9,6 +9,7 @@ import server/config
 import server/rate
 import ./actions
 import ./protocol { Refusal, Reply }
+import ./roster { Roster }
 import ./sessions { Logins, Sessions }
 
 // This is twice the rig's tick rate, so no useful controller meets it.
@@ -18,7 +19,7 @@ data Datagram { sender: net.Peer, bytes: List<u8> }
 
 // Gives each datagram a task of its own. Returns true if it was canceled, and false if the socket
 // failed.
-pub fn serve(socket: net.Socket, roster: config.Tokens) -> Bool {
+pub fn serve(socket: net.Socket, roster: Roster) -> Bool {
   tasks.workers<Datagram>(
     // Delayed commands wait in their tasks, and mustn't make anyone else wait for a free one. Only
     // a student's request ever waits, and never for long, so their pace limits how many there are.
@@ -39,7 +40,7 @@ fn next_datagram(socket: net.Socket) -> tasks.Next<Datagram> {
   }
 }
 
-fn handle(socket: net.Socket, roster: config.Tokens, datagram: Datagram) {
+fn handle(socket: net.Socket, roster: Roster, datagram: Datagram) {
   // Only the sender hears back, and what they hear is the answer to this request or its refusal.
   claim before answer(_, request) { identical(request, datagram) }
   claim before Udp.reply(_, receiver, bytes) {
@@ -61,11 +62,12 @@ fn handle(socket: net.Socket, roster: config.Tokens, datagram: Datagram) {
   _ = Udp.reply(socket, datagram.sender, text)
 }
 
-fn answer(roster: config.Tokens, datagram: Datagram) -> Reply? fails Refusal {
+fn answer(roster: Roster, datagram: Datagram) -> Reply? fails Refusal {
   // A request is carried out for the student who owns its key, and only if it came from that key's
   // address.
-  claim before actions.perform(student, action) {
-    protocol.parse(datagram.bytes) is some(:in_session(key, asked))
+  claim before actions.perform(roles, student, action) {
+    identical(roles, roster)
+      and protocol.parse(datagram.bytes) is some(:in_session(key, asked))
       and asked == action
       and any Sessions.student(_, checked, sender) returned some(owner) {
         checked == key and sender == datagram.sender and owner == student
@@ -86,7 +88,7 @@ fn answer(roster: config.Tokens, datagram: Datagram) -> Reply? fails Refusal {
 
   match protocol.parse(datagram.bytes) else fail :syntax {
     :log_in(token) => {
-      student = owner_of_token(roster, token, datagram.sender)
+      student = owner_of_token(roster.tokens, token, datagram.sender)
       check_pace(student)
       new_key = codec.hex(Random.bytes(16))
       :welcome(
@@ -97,7 +99,7 @@ fn answer(roster: config.Tokens, datagram: Datagram) -> Reply? fails Refusal {
       student =
         shared_state.read(Logins, all => all.student(key, datagram.sender)) else fail :bad_key
       check_pace(student)
-      actions.perform(student, action)
+      actions.perform(roster, student, action)
     }
   }
 }
@@ -106,10 +108,10 @@ fn check_pace(student: Str) fails Refusal {
   if not rate.spend(pace, student, 1) { fail :slow_down }
 }
 
-fn owner_of_token(roster: config.Tokens, token: Str, sender: net.Peer) -> Text fails Refusal {
+fn owner_of_token(tokens: config.Tokens, token: Str, sender: net.Peer) -> Text fails Refusal {
   endpoint = sender.endpoint() else panic("a UDP sender has an address")
   source = auth_throttle.from_forwarded(endpoint.address).unless_long_token_text(token)
-  match auth_throttle.attempt(source, () => auth.verify_token_text(token, roster)?.subject) {
+  match auth_throttle.attempt(source, () => auth.verify_token_text(token, tokens)?.subject) {
     :valid(student) => student
     :invalid => fail :bad_token
     :try_later => fail :slow_down

@@ -3,7 +3,7 @@
 import shared_state
 import ./archive { Archive, RunNumber, database }
 import ./conditions { Conditions }
-import ./grading { Task, TaskName, Terms }
+import ./grading { Setup, Task, TaskName, Terms }
 import ./lab { Benches, Lab }
 import ./link { Link }
 import ./pending { Changes, Pending }
@@ -16,8 +16,14 @@ import ./saving
 // Returns none if the run's link lost the request or its reply.
 pub fn perform(roster: Roster, student: Str, action: Action) -> Reply? fails Refusal {
   // It does what was asked, and only ever to this student's bench and saved runs.
-  claim before Lab.start(_, who, conditions, _, _, _) {
-    who == student and action == :start(conditions)
+  claim before Lab.start(_, who, setup, _, _, _) {
+    who == student
+      and action
+        == if setup.attempt is some(attempt) {
+          Action.start_task(attempt.task)
+        } else {
+          Action.start(setup.conditions)
+        }
   }
 
   claim before Lab.drive(_, who, number, command, _) {
@@ -26,9 +32,11 @@ pub fn perform(roster: Roster, student: Str, action: Action) -> Reply? fails Ref
 
   claim before Lab.stop(_, who, number, _) { who == student and action == :stop(number) }
   claim before Lab.link(_, who, _) { who == student }
+  claim before Lab.task_to_begin(_, who, _) { who == student }
   claim before Lab.needs_saving(_, who, _) { who == student }
   claim before Archive.span(_, who) { who == student }
   claim before Archive.next_number(_, who) { who == student }
+  claim before Archive.scores_of(_, _, who) { who == student }
   claim before Archive.record(_, who, _) { who == student }
 
   // Only an instructor sets or closes a task.
@@ -64,6 +72,7 @@ pub fn perform(roster: Roster, student: Str, action: Action) -> Reply? fails Ref
   if is_for_instructors(action) and not roster.is_instructor(student) { fail :forbidden }
   reply: Reply? = match action {
     :start(conditions) => start(student, conditions)
+    :start_task(name) => start_task(student, name)
     :drive(number, command) => drive(student, number, command)
     :stop(number) => stop(student, number)
     :list_runs => list_runs(student)
@@ -80,25 +89,58 @@ pub fn perform(roster: Roster, student: Str, action: Action) -> Reply? fails Ref
 fn is_for_instructors(action: Action) -> Bool {
   match action {
     :assign(_, _) | :close(_) => true
-    :start(_) | :drive(_, _) | :stop(_) | :list_runs | :fetch_trace(_, _) | :show_task(_) => false
+    :start(_)
+      | :start_task(_)
+      | :drive(_, _)
+      | :stop(_)
+      | :list_runs
+      | :fetch_trace(_, _)
+      | :show_task(_) => false
   }
 }
 
 fn start(student: Str, conditions: Conditions) -> Reply fails Refusal {
-  // The pole gets the knocks that the run's conditions call for.
-  claim before Lab.start(_, _, given, _, knocks, _) {
-    knocks.size == (if given.knock == 0 { 0 } else { 11 })
-      and every knock in knocks { knock.abs() == given.knock }
+  if not saving.wait_for_save(student) { fail :not_saved }
+  set_up(student, Setup { conditions })
+}
+
+fn start_task(student: Str, name: TaskName) -> Reply fails Refusal {
+  // The run is on the terms of a task that's open, and is the next of the attempts that it allows.
+  claim before Lab.start(_, _, setup, _, _, _) {
+    setup.attempt is some(attempt)
+      and attempt.task == name
+      and any saved_task(asked) returned task {
+        asked == name
+          and not task.is_closed
+          and setup.conditions == task.terms.conditions
+          and attempt.number <= task.terms.attempts
+      }
+      and last Archive.scores_of(_, name, student) returned scores
+      and attempt.number == scores.size + 1
   }
 
+  // The attempts are counted after the wait, so one that has just ended isn't missed.
+  claim before Archive.scores_of { saving.wait_for_save(student) returned true }
+
+  task = saved_task(name)
+  if task.is_closed { fail :closed }
   if not saving.wait_for_save(student) { fail :not_saved }
+  used = database.state().scores_of(name, student).size
+  set_up(student, task.terms.next_setup(name, used) else fail :no_attempts)
+}
+
+// This mustn't wait, or another run could come and go after the attempts were counted.
+fn set_up(student: Str, setup: Setup) -> Reply {
+  // The pole gets the knocks that the run's conditions call for.
+  claim before Lab.start(_, _, given, _, knocks, _) {
+    knocks.size == (if given.conditions.knock == 0 { 0 } else { 11 })
+      and every knock in knocks { knock.abs() == given.conditions.knock }
+  }
+
   first_number = database.state().next_number(student)
   tilt = random_tilt()
-  knocks = conditions.random_knocks()
-  shared_state.change(
-    Benches,
-    (all, _) => all.start(student, conditions, tilt, knocks, first_number),
-  )
+  knocks = setup.conditions.random_knocks()
+  shared_state.change(Benches, (all, _) => all.start(student, setup, tilt, knocks, first_number))
 }
 
 // Only motor commands and their replies go over the link, so a student can always stop a run.
@@ -113,8 +155,21 @@ fn drive(student: Str, number: RunNumber, command: Command) -> Reply? fails Refu
     (result is not none) == (Link.carry.calls.size == 2 and last Link.carry returned true)
   }
 
+  // It can only begin an attempt if the task is open once it has crossed the link.
+  claim before Lab.task_to_begin { Link.carry.calls.size == 1 }
+  claim before Lab.drive {
+    any Lab.task_to_begin(_, _, asked) returned to_begin {
+      asked == number
+        and if to_begin is some(name) {
+          any saved_task(checked) returned task { checked == name and not task.is_closed }
+        }
+    }
+  }
+
   link = shared_state.read(Benches, all => all.link(student, number)) else fail :no_run
   if not link.carry() { return none }
+  to_begin = shared_state.read(Benches, all => all.task_to_begin(student, number))
+  if to_begin is some(name) and saved_task(name).is_closed { fail :closed }
   reply =
     shared_state.change(Benches, (all, _) => all.drive(student, number, command, Clock.monotonic()))
   if link.carry() { reply } else { none }

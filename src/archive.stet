@@ -3,24 +3,31 @@ import server/rules
 import server/saved_state
 import server/store
 import ./conditions { Conditions, KnockSize }
-import ./grading { Task, TaskName }
+import ./grading { Attempt, Score, Task, TaskName }
 import ./link { Link }
 import ./run { Ending }
 import ./trace { Trace }
 
-// A student's older runs make way for new ones, so that nobody can fill the store.
+// A student's older practice runs make way for new ones, so that nobody can fill the store.
 pub const kept_runs = 200
 
 // Each student's runs are numbered from 1.
 pub type RunNumber = Int where it >= 1
 
-pub data Record { link: Link, ending: Ending, trace: Trace, knock: KnockSize = 0 }
+pub data Record {
+  link: Link,
+  ending: Ending,
+  trace: Trace,
+  knock: KnockSize = 0,
+  attempt: Attempt? = none,  // This is none for a practice run.
+}
 
 pub fn Record.conditions(self) -> Conditions { Conditions { link: @link, knock: @knock } }
 
 pub type Archive {
   runs: store.Table<(Text, Int), Record> = store.Table(),
   tasks: store.Table<Text, Task> = store.Table(),
+  scores: store.Table<(Text, Text), List<Score>> = store.Table(),  // By task, and then student.
 }
 
 pub Archive is store.Tables
@@ -30,10 +37,12 @@ pub const database = saved_state.Database<Archive>.new()
 pub Archive is saved_state.Stored {
   fn rules(before: Archive, after: Archive, edit tx: saved_state.Tx) {
     are_kept = after.runs.all_changes(before.runs, ((student, number), was, now) => {
-      was is none or (now is none and after.runs.has((student, number + kept_runs)))
+      earlier = was else return true
+      now is none and earlier.attempt is none and after.runs.has((student, number + kept_runs))
     })
 
-    kept = tx.keeps_rule("a saved run never changes, and only goes to make room", are_kept)
+    kept =
+      tx.keeps_rule("a saved run never changes, and only practice goes, to make room", are_kept)
     proved require kept
 
     are_fixed = after.tasks.all_changes(before.tasks, (_, was, now) => {
@@ -43,6 +52,32 @@ pub Archive is saved_state.Stored {
 
     fixed = tx.keeps_rule("a task's terms never change, and it never reopens", are_fixed)
     proved require fixed
+
+    are_earned = after.scores.all_changes(before.scores, ((task, student), was, now) => {
+      added = now?.last() else return false
+      now == (was else []) + [added]
+        and after.runs.get((student, added.run)) is some(record)
+        and record.attempt?.task == task
+        and record.trace.balanced == added.balanced
+    })
+
+    earned = tx.keeps_rule("a score is that of a saved attempt, and is kept for good", are_earned)
+    proved require earned
+
+    // START only sets up an attempt that will pass this, but a proof can't follow it from there.
+    are_allowed = after.runs.all_changes(before.runs, ((student, number), _, now) => {
+      record = now else return true
+      attempt = record.attempt else return true
+      terms = before.task(attempt.task)?.terms else return false
+      score = Score { run: number, balanced: record.trace.balanced }
+      earlier = before.scores_of(attempt.task, student)
+      after.scores_of(attempt.task, student) == earlier + [score]
+        and attempt.number == earlier.size + 1
+        and attempt.number <= terms.attempts
+        and record.conditions() == terms.conditions
+    })
+
+    tx.guard_rule("an attempt is scored, and is within its task's terms", are_allowed)
   }
 }
 
@@ -52,7 +87,7 @@ pub fn Archive.record(self, student: Str, number: RunNumber) -> Record? {
   @runs.get((student, number))
 }
 
-// The student's oldest and newest runs. They have all those in between too.
+// The ends of the student's newest 200 runs. They have all those in between too.
 pub fn Archive.span(self, student: Str) -> (RunNumber, RunNumber)? {
   // Both ends are the student's own runs, so it says nothing about anyone else's.
   claim if result is some((first, last)) {
@@ -61,12 +96,15 @@ pub fn Archive.span(self, student: Str) -> (RunNumber, RunNumber)? {
 
   claim every number: Int {
     if @runs.row((student, number)) is not none {
-      result is some((first, last)) and first <= number <= last
+      result is some((first, last))
+        and number <= last
+        and (first <= number) == (number > last - kept_runs)
     }
   }
 
-  (_, first) = try @runs.all().under(student).limit(1).keys().first()
   (_, last) = try @runs.all().under(student).reversed().limit(1).keys().first()
+  (_, first) =
+    try @runs.all().under(student).after((student, last - kept_runs)).limit(1).keys().first()
   (first, last)
 }
 
@@ -85,9 +123,28 @@ fn Archive.add(edit self, student: Str, number: RunNumber, record: Record) {
     }
   }
 
+  // An attempt's score is listed once, under its own task and student.
+  claim every task: Text {
+    every who: Text {
+      was = (old @scores).row((task, who))
+      if who == student and record.attempt?.task == task and number >= old @next_number(student) {
+        @scores.row((task, who))
+          == (was else []) + [Score { run: number, balanced: record.trace.balanced }]
+      } else {
+        @scores.row((task, who)) == was
+      }
+    }
+  }
+
   if number < @next_number(student) { return }
   @runs.insert((student, number), record)
-  @runs.remove((student, number - kept_runs))
+  if record.attempt is some(attempt) {
+    score = Score { run: number, balanced: record.trace.balanced }
+    @scores.put((attempt.task, student), @scores_of(attempt.task, student) + [score])
+  }
+
+  oldest = (student, number - kept_runs)
+  if @runs.read(oldest, saved => saved.attempt is none) == true { @runs.remove(oldest) }
 }
 
 // Returns once the run is on disk.
@@ -109,6 +166,13 @@ pub fn Archive.task(self, name: TaskName) -> Task? {
   claim result == @tasks.row(name)
 
   @tasks.get(name)
+}
+
+// The student's saved attempts at a task, oldest first.
+pub fn Archive.scores_of(self, task: TaskName, student: Str) -> List<Score> {
+  claim result == (@scores.row((task, student)) else [])
+
+  @scores.get((task, student)) else []
 }
 
 // Sets a new task, or closes one. As with a run, doing that again changes nothing.

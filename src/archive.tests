@@ -16,6 +16,30 @@ test "each student keeps their newest runs, whatever the others do" {
   expect archive.span("bob") is none and archive.next_number("bob") == 1
 }
 
+fn attempt(number: grading.AttemptCount) -> Record {
+  Record { ..record(:stopped), attempt: Attempt { task: "lab1", number } }
+}
+
+test "attempts outlast the newest runs, and aren't counted among them" {
+  var archive = Archive {}
+  for number in 1..=403 {
+    run = if number == 2 {
+      attempt(1)
+    } else if number == 203 {
+      attempt(2)
+    } else {
+      record(:stopped)
+    }
+
+    for _ in 0..2 { archive.add("ann", number, run) }
+    expect archive.span("ann") == (max(number - 199, 1), number)
+  }
+
+  expect archive.runs.size() == 202
+  expect archive.record("ann", 2) == attempt(1) and archive.record("ann", 203) == attempt(2)
+  expect archive.scores_of("lab1", "ann").map(score => score.run) == [2, 203]
+}
+
 test "a repeated save changes nothing" {
   var archive = Archive {}
   archive.add("ann", 1, record(:stopped))
@@ -55,6 +79,30 @@ test "the store lets a task close, and refuses any other change to it" {
     ..task,
     terms: other,
   }))
+}
+
+test "the store refuses an attempt that's outside its terms, and keeps those that it has" {
+  var before = Archive {}
+  before.put_task("lab1", Task { terms: lab1 })
+  before.add("ann", 1, attempt(1))
+  expect is_allowed_after(before, archive => archive.add("ann", 2, attempt(2)))
+  expect not is_allowed_after(before, archive => archive.add("ann", 2, attempt(1)))
+  expect not is_allowed_after(before, archive => archive.add("ann", 2, Record {
+    ..attempt(2),
+    knock: 1,
+  }))
+
+  expect not is_allowed_after(before, archive => archive.runs.put(("ann", 2), attempt(2)))
+
+  before.add("ann", 2, attempt(2))
+  expect not is_allowed_after(before, archive => archive.add("ann", 3, attempt(3)))
+  expect not is_allowed_after(before, archive => archive.scores.remove(("lab1", "ann")))
+  stolen = [Score { run: 1, balanced: 0 }]
+  expect not is_allowed_after(before, archive => archive.scores.put(("lab1", "bob"), stolen))
+  expect not is_allowed_after(before, archive => {
+    archive.runs.put(("ann", 201), record(:stopped))
+    archive.runs.remove(("ann", 1))
+  })
 }
 
 test "the store refuses to change a run, or to remove it except for its student's 201st" {

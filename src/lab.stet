@@ -5,6 +5,7 @@ import shared_state { SharedState, Table, Visitor }
 import ./archive { Record, RunNumber }
 import ./cart
 import ./conditions { Conditions }
+import ./grading { Setup, TaskName }
 import ./link { Link }
 import ./pole { Angle, Knock }
 import ./protocol { Feedback, Refusal, Reply }
@@ -13,7 +14,7 @@ import ./run { Ending, Run, caught_up, offered }
 
 pub shared port Benches = SharedState<Lab>
 
-data Bench { number: RunNumber, conditions: Conditions, run: Run, is_saved: Bool = false }
+data Bench { number: RunNumber, setup: Setup, run: Run, is_saved: Bool = false }
 
 pub type Lab { benches: Table<Text, Bench> = Table() }
 
@@ -32,7 +33,7 @@ spec fn leaves_others_alone(before: Lab, after: Lab, student: Str) -> Bool {
 pub fn Lab.start(
   edit self,
   student: Str,
-  conditions: Conditions,
+  setup: Setup,
   tilt: Angle,
   knocks: [Knock],
   first_number: RunNumber,
@@ -42,11 +43,11 @@ pub fn Lab.start(
   // A run keeps its bench until it's on disk, and then a START always gives a fresh one.
   claim if (old @benches).get(student) is some(was) and not was.is_saved {
     identical(self, old self)
-      and (result == :busy(was.number) or result == :started(was.number, conditions))
+      and (result == :busy(was.number) or result == :started(was.number, setup))
   } else {
     result is :started(started, _) and identical(@benches.at(student), Bench {
       number: started,
-      conditions,
+      setup,
       run: run.new(tilt, knocks),
     })
   }
@@ -54,23 +55,39 @@ pub fn Lab.start(
   var number = first_number
   if @benches.get(student) is some(bench) {
     if not bench.is_saved {
-      is_repeat = bench.run.phase is :waiting and bench.conditions == conditions
-      return if is_repeat { :started(bench.number, conditions) } else { :busy(bench.number) }
+      is_repeat = bench.run.phase is :waiting and bench.setup == setup
+      return if is_repeat { :started(bench.number, setup) } else { :busy(bench.number) }
     }
 
     number = bench.number + 1
   }
 
-  @benches.put(student, Bench { number, conditions, run: run.new(tilt, knocks) })
-  :started(number, conditions)
+  @benches.put(student, Bench { number, setup, run: run.new(tilt, knocks) })
+  :started(number, setup)
 }
 
 pub fn Lab.link(self, student: Str, number: RunNumber) -> Link? {
   claim (result is not none) == (@benches.get(student)?.number == number)
-  claim if result is some(link) { link == @benches.at(student).conditions.link }
+  claim if result is some(link) { link == @benches.at(student).setup.conditions.link }
 
   bench = try @benches.get(student)
-  if bench.number == number { bench.conditions.link } else { none }
+  if bench.number == number { bench.setup.conditions.link } else { none }
+}
+
+// The task that a command for this run would begin an attempt at.
+pub fn Lab.task_to_begin(self, student: Str, number: RunNumber) -> TaskName? {
+  claim result
+    == if @benches.get(student) is some(bench)
+        and bench.number == number
+        and bench.run.phase is :waiting {
+          bench.setup.attempt?.task
+        } else {
+          none
+        }
+
+  bench = try @benches.get(student)
+  if bench.number != number or bench.run.phase is not :waiting { return none }
+  bench.setup.attempt?.task
 }
 
 // Whether this reading tells the truth about a command, given the run before and after it.
@@ -180,15 +197,26 @@ pub fn Lab.finished_run(edit self, student: Str, now: MonotonicTime) -> (RunNumb
   // What's saved is this student's run, right up to its end.
   claim (old @benches).get(student) is some(was)
     and result.0 == was.number
-    and result.1.conditions() == was.conditions
+    and result.1.conditions() == was.setup.conditions
     and identical(result.1.trace, caught_up(was.run, now).trace)
     and caught_up(was.run, now).phase == :ended(result.1.ending)
+
+  // It's an attempt exactly if it was set up as one, had a new command, and wasn't cut short by a
+  // shutdown.
+  claim (old @benches).get(student) is some(was)
+    and if was.run.rig.newest.sequence > 0 and result.1.ending is not :shutdown {
+      result.1.attempt == was.setup.attempt
+    } else {
+      result.1.attempt is none
+    }
 
   edit bench = @benches.at_to_edit(student)
   bench.run.catch_up(now)
   :ended(ending) = bench.run.phase else panic("a run that needs saving has ended")
-  Conditions { link, knock } = bench.conditions
-  (bench.number, Record { link, knock, ending, trace: bench.run.trace })
+  Conditions { link, knock } = bench.setup.conditions
+  counts = bench.run.has_begun() and ending is :stopped | :time_up
+  attempt = if counts { bench.setup.attempt } else { none }
+  (bench.number, Record { link, knock, ending, trace: bench.run.trace, attempt })
 }
 
 pub fn Lab.mark_saved(edit self, student: Str) {

@@ -755,6 +755,106 @@ test "whatever fails, a task that was confirmed as set or closed stays so" {
   })
 }
 
+// ## Attempts
+
+// Starts a run on the task, sends it one command, and returns its number.
+fn Client.begin(self, task: Str) -> Int {
+  run = number(@ask("START", "task={task}"), "run")
+  expect @ask("DRIVE", "{run} 1 0").starts_with("READING")
+  run
+}
+
+fn Client.summary(self, run: Int) -> Text { @ask("TRACE", "{run}").lines()[1] }
+
+test "a run is an attempt if a command starts its clock, and STOP or its time ends it" {
+  with_server(() => {
+    _ = log_in("prof").ask("ASSIGN", "quiz attempts=2")
+    ann = log_in("ann")
+    expect ann.ask("START", "task=quiz") == "STARTED run=1 delay=0 loss=0 task=quiz"
+    expect field(ann.ask("DRIVE", "1 0 0"), "command") == "stale"
+    _ = ann.ask("STOP", "1")
+    expect ann.summary(1).ends_with(" delay=0 loss=0")
+
+    _ = ann.begin("quiz")
+    power_loss()
+    start([])
+    again = log_in("ann")
+    _ = again.ask("STOP", "{again.begin("quiz")}")
+    expect again.summary(2).starts_with("summary why=stopped ms=0 ")
+    expect again.summary(2).ends_with(" loss=0 task=quiz attempt=1")
+
+    _ = again.begin("quiz")
+    expect again.ask("START", "task=quiz") == "BUSY run=3"
+    wait(1m)
+    expect again.ask("START", "task=quiz") == "ERR no_attempts"
+    expect again.summary(3).starts_with("summary why=time_up ")
+    expect again.summary(3).ends_with(" task=quiz attempt=2")
+  })
+}
+
+test "a task's refusals come ahead of BUSY, and two tasks with the same terms are kept apart" {
+  with_server(() => {
+    prof = log_in("prof")
+    ann = log_in("ann")
+    for name in ["one", "two", "three"] { _ = prof.ask("ASSIGN", "{name} attempts=1") }
+    _ = ann.ask("STOP", "{ann.begin("one")}")
+    expect ann.ask("START", "task=two") == "STARTED run=2 delay=0 loss=0 task=two"
+    expect ann.ask("START", "task=three") == "BUSY run=2" and ann.ask("START") == "BUSY run=2"
+    expect ann.ask("START", "task=four") == "ERR no_task"
+    expect ann.ask("START", "task=one") == "ERR no_attempts"
+    _ = prof.ask("CLOSE", "one")
+    expect ann.ask("START", "task=one") == "ERR closed"
+    expect ann.ask("DRIVE", "2 1 0").starts_with("READING")
+  })
+}
+
+test "a command that's still in the delay when its task closes begins no attempt" {
+  with_server(() => {
+    prof = log_in("prof")
+    ann = log_in("ann")
+    _ = prof.ask("ASSIGN", "quiz attempts=1 delay=500")
+    _ = ann.ask("START", "task=quiz")
+    expect send("ann", "DRIVE {ann.key} 1 1 0", limit: 1ms) == ""
+    expect field(prof.ask("CLOSE", "quiz"), "state") == "closed"
+    expect send("ann", "") == "ERR closed"
+    expect ann.ask("DRIVE", "1 {each(0, 2)} 0") == "ERR closed"
+    _ = ann.ask("STOP", "1")
+    expect ann.ask("DRIVE", "1 3 0") == "ENDED run=1 why=stopped"
+    expect ann.summary(1).ends_with(" delay=500 loss=0")
+  })
+}
+
+test "while a CLOSE waits for the disk, no attempt begins, and one that's under way goes on" {
+  with_server(() => {
+    (prof, ann, bob) = (log_in("prof"), log_in("ann"), log_in("bob"))
+    _ = prof.ask("ASSIGN", "quiz attempts=1")
+    _ = ann.begin("quiz")
+    _ = bob.ask("START", "task=quiz")
+    set_disk_fault(:full)
+    expect prof.ask("CLOSE", "quiz") == "ERR not_saved"
+    expect send("ann", "DRIVE {ann.key} 1 2 0", limit: 1ms).starts_with("READING")
+    expect bob.ask("DRIVE", "1 1 0") == "ERR not_saved"
+    expect log_in("cy").ask("START", "task=quiz") == "ERR not_saved"
+
+    set_disk_fault(:ok)
+    wait(10s)
+    expect bob.ask("DRIVE", "1 2 0") == "ERR closed"
+  })
+}
+
+test "requests from several sockets at once get no extra attempt" {
+  with_server(() => {
+    _ = log_in("prof").ask("ASSIGN", "quiz attempts=1")
+    clients = List.filled_by(4, i => Client { socket: "s{i}", key: log_in_from("s{i}", "ann") })
+    _ = clients[0].begin("quiz")
+    replies = simulate(only: [], () => tasks.map_index(4, i => {
+      if i == 0 { clients[i].ask("STOP", "1") } else { clients[i].ask("START", "task=quiz") }
+    }))
+
+    expect replies[1..].all(reply => reply == "BUSY run=1" or reply == "ERR no_attempts")
+  })
+}
+
 // ## Stopping the server
 
 test "the server stops promptly when it's told to, and saves the runs in progress" {

@@ -18,9 +18,10 @@ pub fn line_count(record: Record) -> Int {
 spec fn summary_text(record: Record) -> [u8] {
   (whole, spells) = (record.trace, record.trace.interventions)
   knock = if record.knock == 0 { "" } else { " knock={record.knock}" }
+  attempt = if record.attempt is some(it) { " task={it.task} attempt={it.number}" } else { "" }
   "summary why={record.ending.name} ms={whole.elapsed * 10} balance_ms={whole.balanced * 10} "
     + "guardian_ms={spells.sum(spell => spell.length) * 10} effort={whole.effort / 100} "
-    + "interventions={spells.size} delay={record.link.delay_ms} loss={record.link.loss}{knock}\n"
+    + "interventions={spells.size} delay={record.link.delay_ms} loss={record.link.loss}{knock}{attempt}\n"
 }
 
 spec fn line_text(record: Record, index: Int) -> [u8] {
@@ -97,9 +98,11 @@ fn line(record: Record, index: Size) -> Text {
 fn summary_line(record: Record) -> Text {
   whole = record.trace
   effort = whole.effort * cart.tick_ms / 1000  // in mm/s
+  attempt = if record.attempt is some(it) { " task={it.task} attempt={it.number}" } else { "" }
   "summary why={record.ending.name} ms={milliseconds(whole.elapsed)} "
     + "balance_ms={milliseconds(whole.balanced)} guardian_ms={milliseconds(whole.guardian_ticks())} "
-    + "effort={effort} interventions={whole.interventions.size} {record.conditions().describe()}\n"
+    + "effort={effort} interventions={whole.interventions.size} {record.conditions().describe()}"
+    + "{attempt}\n"
 }
 
 fn intervention_line(spell: Intervention) -> Text {

@@ -4,20 +4,27 @@ part of lab
 
 // All that a request can ask of the lab. Add a case for each new method that takes a student.
 pub type Question =
-  | start(Conditions, tilt: Angle, knocks: List<Knock>, first_number: RunNumber)
+  | start(Setup, tilt: Angle, knocks: List<Knock>, first_number: RunNumber)
   | link(RunNumber)
+  | task_to_begin(RunNumber)
   | drive(RunNumber, Command)
   | stop(RunNumber)
   | needs_saving
 
-type Outcome = replied(Reply) | refused(Refusal) | link(Link?) | needs_saving(Bool)
+type Outcome =
+  | replied(Reply)
+  | refused(Refusal)
+  | link(Link?)
+  | task(TaskName?)
+  | needs_saving(Bool)
 
 fn Lab.outcome(edit self, student: Str, question: Question, now: MonotonicTime) -> Outcome
     fails nothing {
   match question {
-    :start(conditions, tilt, knocks, first_number) =>
-      :replied(@start(student, conditions, tilt, knocks, first_number))
+    :start(setup, tilt, knocks, first_number) =>
+      :replied(@start(student, setup, tilt, knocks, first_number))
     :link(number) => :link(@link(student, number))
+    :task_to_begin(number) => :task(@task_to_begin(student, number))
     :drive(number, command) =>
       :replied(@drive(student, number, command, now) catch reason { return :refused(reason) })
     :stop(number) => :replied(@stop(student, number, now) catch reason { return :refused(reason) })

@@ -4,7 +4,7 @@ must only panic explicitly
 import ./archive { Record, RunNumber }
 import ./cart { Push }
 import ./conditions { Conditions, KnockSize }
-import ./grading { AttemptCount, Task, TaskName, Terms }
+import ./grading { AttemptCount, Setup, Task, TaskName, Terms }
 import ./link { DelayMs, Link, Percent }
 import ./pages
 import ./rig { Command, Reading, Sequence, Verdict }
@@ -19,6 +19,7 @@ pub type Request = log_in(token: Text) | in_session(key: Text, action: Action)
 
 pub type Action =
   | start(Conditions)
+  | start_task(TaskName)
   | drive(RunNumber, Command)
   | stop(RunNumber)
   | list_runs
@@ -41,6 +42,9 @@ pub fn parse(datagram: [u8]) -> Request? {
   words = (try datagram.utf8()).words().list()
   match words {
     ["LOGIN", token] => :log_in(token)
+    ["START", key, option] if option.strip_prefix("task=") is some(name) => {
+      :in_session(key, :start_task(try TaskName.of(name)))
+    }
     ["START", key, ..] => :in_session(key, :start(try parse_conditions(words[2..])))
     ["DRIVE", key, number, sequence, push] => {
       :in_session(key, :drive(try parse_run(number), try parse_command(sequence, push)))
@@ -94,7 +98,7 @@ fn parse_command(sequence: Str, push: Str) -> Command? {
 
 pub type Reply =
   | welcome(key: Text)
-  | started(RunNumber, Conditions)
+  | started(RunNumber, Setup)
   | busy(RunNumber)
   | reading(Feedback)
   | ended(RunNumber, Ending)
@@ -116,15 +120,17 @@ pub data Feedback {
 
 // Why a request wasn't carried out. The client is sent the case's name.
 pub type Refusal =
-  | syntax     // The request isn't well formed, or a number is out of range.
-  | bad_token  // The token isn't on the roster.
-  | bad_key    // The key isn't one that this address was given.
-  | slow_down  // There have been too many requests.
-  | no_run     // The student has no such run.
-  | not_saved  // The disk hasn't yet taken a finished run, or a change to a task.
-  | forbidden  // Only an instructor may ask that.
-  | no_task    // No task has that name.
-  | taken      // A task has that name already, and other terms.
+  | syntax       // The request isn't well formed, or a number is out of range.
+  | bad_token    // The token isn't on the roster.
+  | bad_key      // The key isn't one that this address was given.
+  | slow_down    // There have been too many requests.
+  | no_run       // The student has no such run.
+  | not_saved    // The disk hasn't yet taken a finished run, or a change to a task.
+  | forbidden    // Only an instructor may ask that.
+  | no_task      // No task has that name.
+  | taken        // A task has that name already, and other terms.
+  | closed       // The task has been closed.
+  | no_attempts  // The student has had all that the task allows.
 
 // A reading as README.md gives it.
 spec fn reading_text(feedback: Feedback) -> [u8] {
@@ -145,7 +151,10 @@ pub fn format(reply: Reply) -> Text {
 
   match reply {
     :welcome(key) => "WELCOME {key}\n"
-    :started(number, conditions) => "STARTED run={number} {conditions.describe()}\n"
+    :started(number, Setup { conditions, attempt }) => {
+      task = if attempt is some(it) { " task={it.task}" } else { "" }
+      "STARTED run={number} {conditions.describe()}{task}\n"
+    }
     :busy(number) => "BUSY run={number}\n"
     :reading(Feedback { run: number, sequence, verdict, time, reading, interventions }) => {
       "READING run={number} seq={sequence} command={verdict.name} t={milliseconds(time)} "

@@ -45,6 +45,13 @@ test "a task needs one number of attempts, and a name of up to 20 plain characte
   }
 }
 
+test "a task's name is the only option of its START" {
+  expect parse("START k task=lab-1") == :in_session("k", :start_task("lab-1"))
+  options =
+    each("task=a loss=0", "knock=0 task=a", "task=a task=a", "task=1 task=1", "task=", "task=A")
+  expect parse("START k {options}") is none
+}
+
 test "no reply can be taken for a request" (reply: Reply, reason: Refusal) {
   expect not is_request(format(reply)) and not is_request(refusal(reason))
 }

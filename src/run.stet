@@ -23,6 +23,8 @@ pub type Run {
     @trace.interventions.last() is some(last) and last.start + last.length == @trace.elapsed
   }
   claim @trace.elapsed < run_ticks or @phase is :ended(_)
+  // Until it ends, it has had a new command exactly if its clock is going.
+  claim @phase is :ended(_) or (@phase is :waiting) == (@rig.newest.sequence == 0)
 
 pub spec fn takeovers(before: Rig, after: Rig) -> Int {
   if after.is_guardian_driving and not before.is_guardian_driving { 1 } else { 0 }
@@ -61,6 +63,9 @@ pub spec fn ticks_by(run: Run, now: MonotonicTime) -> Int {
 pub fn new(tilt: Angle, planned_knocks: [Knock] = []) -> Run {
   Run { rig: rig.new(tilt), trace: trace.new(), planned_knocks }
 }
+
+// Whether a command has started the clock, even if the run ended before its first tick.
+pub fn Run.has_begun(self) -> Bool { @rig.newest.sequence > 0 }
 
 // Whether the run is over at `now`, even if it hasn't been caught up that far.
 pub fn Run.has_ended_by(self, now: MonotonicTime) -> Bool {

@@ -36,7 +36,6 @@ pub fn perform(roster: Roster, student: Str, action: Action) -> Reply? fails Ref
   claim before Lab.needs_saving(_, who, _) { who == student }
   claim before Archive.span(_, who) { who == student }
   claim before Archive.next_number(_, who) { who == student }
-  claim before Archive.scores_of(_, _, who) { who == student }
   claim before Archive.record(_, who, _) { who == student }
 
   // Only an instructor sets or closes a task.
@@ -44,6 +43,21 @@ pub fn perform(roster: Roster, student: Str, action: Action) -> Reply? fails Ref
     roster.is_instructor(student)
       and action
         == if task.is_closed { Action.close(name) } else { Action.assign(name, task.terms) }
+  }
+
+  // A student only sees their own mark, and an instructor sees every student's.
+  claim before Archive.scores_of(_, _, who) { who == student or roster.is_instructor(student) }
+  claim if succeeds and result is some(:sheet(task, marks, from)) {
+    action == :fetch_marks(task, from)
+      and any Archive.marks(_, asked, names) returned found {
+        asked == task
+          and found == marks
+          and if roster.is_instructor(student) {
+            names == roster.students
+          } else {
+            names.size == 1 and names[0] == student
+          }
+      }
   }
 
   // A command or a STOP takes effect at the time that it reaches the rig.
@@ -80,6 +94,7 @@ pub fn perform(roster: Roster, student: Str, action: Action) -> Reply? fails Ref
     :assign(name, terms) => assign(name, terms)
     :close(name) => close(name)
     :show_task(name) => :terms(name, saved_task(name))
+    :fetch_marks(name, from_line) => fetch_marks(roster, student, name, from_line)
   }
 
   if reply is some(:ended(_, _)) and not saving.wait_for_save(student) { fail :not_saved }
@@ -95,7 +110,8 @@ fn is_for_instructors(action: Action) -> Bool {
       | :stop(_)
       | :list_runs
       | :fetch_trace(_, _)
-      | :show_task(_) => false
+      | :show_task(_)
+      | :fetch_marks(_, _) => false
   }
 }
 
@@ -231,4 +247,20 @@ fn saved_task(name: TaskName) -> Task fails Refusal {
 
   if not saving.wait_for_task(name) { fail :not_saved }
   database.state().task(name) else fail :no_task
+}
+
+// ## Marks
+
+// Only what's on disk is shown, so a mark that has been seen can't be lost.
+fn fetch_marks(roster: Roster, student: Str, name: TaskName, from_line: Size) -> Reply
+    fails Refusal {
+  saved = database.state()
+  if saved.task(name) is none { fail :no_task }
+  marks = if roster.is_instructor(student) {
+    saved.marks(name, roster.students)
+  } else {
+    saved.marks(name, [student])
+  }
+
+  :sheet(name, marks, from_line)
 }

@@ -3,7 +3,7 @@ import server/rules
 import server/saved_state
 import server/store
 import ./conditions { Conditions, KnockSize }
-import ./grading { Attempt, Score, Task, TaskName }
+import ./grading { Attempt, Mark, Score, Task, TaskName }
 import ./link { Link }
 import ./run { Ending }
 import ./trace { Trace }
@@ -173,6 +173,17 @@ pub fn Archive.scores_of(self, task: TaskName, student: Str) -> List<Score> {
   claim result == (@scores.row((task, student)) else [])
 
   @scores.get((task, student)) else []
+}
+
+pub fn Archive.marks(self, task: TaskName, students: [Text]) -> List<Mark> {
+  // Each student has a line, with the best of their own scores at this task.
+  claim result.size == students.size
+  claim every i in 0..students.size {
+    result[i].student == students[i]
+      and grading.is_best(result[i], @scores.row((task, students[i])) else [])
+  }
+
+  students.map(student => grading.mark(student, @scores_of(task, student)))
 }
 
 // Sets a new task, or closes one. As with a run, doing that again changes nothing.

@@ -1,4 +1,4 @@
-// The tasks that instructors set, and the attempts that students make at them.
+// The tasks that instructors set, the attempts that students make at them, and their marks.
 must only panic explicitly
 
 import ./conditions { Conditions }
@@ -40,4 +40,32 @@ pub fn Terms.next_setup(self, name: TaskName, used: Size) -> Setup? {
 
   if used >= @attempts { return none }
   Setup { conditions: @conditions, attempt: Attempt { task: name, number: used + 1 } }
+}
+
+// A line of the sheet. All three numbers are 0 for a student who has had no attempt.
+pub data Mark { student: Text, used: Size, best: Ticks, run: Int }
+
+// Whether this is the best of the scores, and the earliest run to get it.
+pub spec fn is_best(mark: Mark, scores: [Score]) -> Bool {
+  mark.used == scores.size
+    and if scores.size == 0 {
+      mark.best == 0 and mark.run == 0
+    } else {
+      (any score in scores { score.balanced == mark.best and score.run == mark.run })
+        and every score in scores {
+          score.balanced < mark.best or (score.balanced == mark.best and score.run >= mark.run)
+        }
+    }
+}
+
+pub fn mark(student: Str, scores: [Score]) -> Mark {
+  claim result.student == student and is_best(result, scores)
+
+  best = scores.max_by(score => (score.balanced, -score.run)) else Score { run: 0, balanced: 0 }
+  Mark { student, used: scores.size, best: best.balanced, run: best.run }
+}
+
+pub proof fn a_mark_never_falls(before: Mark, after: Mark, scores: [Score], more: [Score]) {
+  require is_best(before, scores) and is_best(after, scores + more)
+  claim after.best >= before.best
 }

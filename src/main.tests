@@ -855,6 +855,63 @@ test "requests from several sockets at once get no extra attempt" {
   })
 }
 
+// ## Marks
+
+test "an instructor sees each student's mark in byte order, and a student only their own" {
+  with_server(() => {
+    roster = [("zoë", 0), ("prof", 1), ("ann", 2), ("Zed", 0), ("an", 0), ("éva", 0), ("ta", 1)]
+    text = roster.map(((name, role)) => "{name} {role} {token_of("n{name.percent_encode()}")}\n")
+    expect start_with_roster(text.join("")) is none
+    (prof, ann) = (log_in("nprof"), log_in("nann"))
+    _ = prof.ask("ASSIGN", "quiz attempts=1")
+    for client in [prof, ann] {
+      run = client.begin("quiz")
+      wait(100ms)
+      _ = client.ask("STOP", "{run}")
+      expect client.ask("START", "task=quiz") == "ERR no_attempts"
+    }
+
+    expect prof.ask("MARKS", "quiz") == """
+      SHEET task=quiz from=0 next=5 lines=5
+      mark Zed used=0 best=0 run=0
+      mark an used=0 best=0 run=0
+      mark ann used=1 best=100 run=1
+      mark zoë used=0 best=0 run=0
+      mark éva used=0 best=0 run=0
+      """
+    expect prof.ask("MARKS", "quiz 4")
+      == "SHEET task=quiz from=4 next=5 lines=5\nmark éva used=0 best=0 run=0"
+    expect ann.ask("MARKS", "quiz")
+      == "SHEET task=quiz from=0 next=1 lines=1\nmark ann used=1 best=100 run=1"
+    expect ann.ask("MARKS", "quiz 1") == "SHEET task=quiz from=1 next=1 lines=1"
+    expect ann.ask("MARKS", "exam") == "ERR no_task" and prof.ask("MARKS", "exam") == "ERR no_task"
+  })
+}
+
+test "whatever fails, a mark that was shown stays, along with its trace and its used attempt" {
+  with_server(() => {
+    (prof, ann) = (log_in("prof"), log_in("ann"))
+    _ = prof.ask("ASSIGN", "quiz attempts=1")
+    _ = ann.begin("quiz")
+    wait(200ms)
+    (stopped, shown) = simulate(() => (ann.ask("STOP", "1"), ann.ask("MARKS", "quiz")))
+
+    wait(10s)
+    power_loss()
+    start([])
+    again = Client { socket: "later", key: log_in_from("later", "ann") }
+    later = again.ask("MARKS", "quiz")
+    if shown.contains("used=1") { expect later == shown }
+    if stopped == "ENDED run=1 why=stopped" { expect number(later, "used") == 1 }
+    if number(later, "used") == 1 {
+      expect number(again.summary(1), "balance_ms") == number(later, "best")
+      expect again.ask("START", "task=quiz") == "ERR no_attempts"
+    } else {
+      expect again.ask("START", "task=quiz").starts_with("STARTED")
+    }
+  })
+}
+
 // ## Stopping the server
 
 test "the server stops promptly when it's told to, and saves the runs in progress" {

@@ -8,7 +8,7 @@ import ./pole { Knock }
 import ./trace { Intervention, Sample, milliseconds }
 
 // With its heading, a page fits in 1,200 bytes, which any path carries without fragments.
-const max_body_size = 1100
+pub const max_body_size = 1100
 
 pub fn line_count(record: Record) -> Int {
   1 + record.trace.interventions.size + record.trace.knocks.size + record.trace.samples.size

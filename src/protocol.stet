@@ -4,11 +4,12 @@ must only panic explicitly
 import ./archive { Record, RunNumber }
 import ./cart { Push }
 import ./conditions { Conditions, KnockSize }
-import ./grading { AttemptCount, Setup, Task, TaskName, Terms }
+import ./grading { AttemptCount, Mark, Setup, Task, TaskName, Terms }
 import ./link { DelayMs, Link, Percent }
 import ./pages
 import ./rig { Command, Reading, Sequence, Verdict }
 import ./run { Ending }
+import ./sheet
 import ./trace { Ticks, milliseconds }
 
 pub const max_request_size = 512
@@ -27,9 +28,10 @@ pub type Action =
   | assign(TaskName, Terms)
   | close(TaskName)
   | show_task(TaskName)
+  | fetch_marks(task: TaskName, from_line: Size)
 
 const verbs: List<Text> = [
-  "LOGIN", "START", "DRIVE", "STOP", "RUNS", "TRACE", "ASSIGN", "CLOSE", "TASK",
+  "LOGIN", "START", "DRIVE", "STOP", "RUNS", "TRACE", "ASSIGN", "CLOSE", "TASK", "MARKS",
 ]
 
 // Whether a datagram is meant for this server. No reply begins with a verb, so two servers can't be
@@ -51,15 +53,17 @@ pub fn parse(datagram: [u8]) -> Request? {
     }
     ["STOP", key, number] => :in_session(key, :stop(try parse_run(number)))
     ["RUNS", key] => :in_session(key, :list_runs)
-    ["TRACE", key, number] => :in_session(key, :fetch_trace(try parse_run(number), 0))
-    ["TRACE", key, number, from] => {
-      :in_session(key, :fetch_trace(try parse_run(number), try Size.of(try from.to_int())))
+    ["TRACE", key, number, ..] => {
+      :in_session(key, :fetch_trace(try parse_run(number), try parse_from(words[3..])))
     }
     ["ASSIGN", key, name, ..] => {
       :in_session(key, :assign(try TaskName.of(name), try parse_terms(words[3..])))
     }
     ["CLOSE", key, name] => :in_session(key, :close(try TaskName.of(name)))
     ["TASK", key, name] => :in_session(key, :show_task(try TaskName.of(name)))
+    ["MARKS", key, name, ..] => {
+      :in_session(key, :fetch_marks(try TaskName.of(name), try parse_from(words[3..])))
+    }
     else => none
   }
 }
@@ -90,6 +94,15 @@ fn parse_terms(options: [Str]) -> Terms? {
 
 fn parse_run(word: Str) -> RunNumber? { RunNumber.of(try word.to_int()) }
 
+// The line that a page starts at, which can be left out.
+fn parse_from(words: [Str]) -> Size? {
+  match words {
+    [] => 0
+    [from] => Size.of(try from.to_int())
+    else => none
+  }
+}
+
 fn parse_command(sequence: Str, push: Str) -> Command? {
   Command { sequence: try Sequence.of(try sequence.to_int()), push: try Push.of(try push.to_int()) }
 }
@@ -106,6 +119,7 @@ pub type Reply =
   | none_saved
   | page(run: RunNumber, record: Record, from_line: Size)
   | terms(TaskName, Task)
+  | sheet(task: TaskName, marks: List<Mark>, from_line: Size)
 
 // The answer to a motor command. It counts the interventions so far, so a student learns of one
 // even if it came between two commands, or its reply was lost.
@@ -148,6 +162,7 @@ spec fn reading_text(feedback: Feedback) -> [u8] {
 pub fn format(reply: Reply) -> Text {
   claim if reply is :reading(feedback) { result == reading_text(feedback) }
   claim if reply is :page(number, record, from) { pages.is_page(result, number, record, from) }
+  claim if reply is :sheet(task, marks, from) { sheet.is_page(result, task, marks, from) }
 
   match reply {
     :welcome(key) => "WELCOME {key}\n"
@@ -164,6 +179,7 @@ pub fn format(reply: Reply) -> Text {
     :saved(first, last) => "SAVED first={first} last={last}\n"
     :none_saved => "SAVED none\n"
     :page(number, record, from_line) => pages.page(number, record, from_line)
+    :sheet(task, marks, from_line) => sheet.page(task, marks, from_line)
     :terms(name, Task { terms, is_closed }) => {
       state = if is_closed { "closed" } else { "open" }
       "TERMS task={name} state={state} attempts={terms.attempts} "

@@ -19,6 +19,9 @@ test "a number that's out of range is refused, and not clamped" {
     "START k loss=101",
     "START k knock=2001",
     "START k knock=-1",
+    "TRACE k 1 -1",
+    "TRACE k 1 0 0",
+    "MARKS k a -1",
   )
   expect parse(request) is none
 }

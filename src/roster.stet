@@ -4,7 +4,11 @@ import server/config
 
 const instructor_role = 1
 
-pub type Roster { pub readonly tokens: config.Tokens, instructors: Set<Text> }
+pub type Roster {
+  pub readonly tokens: config.Tokens,
+  pub readonly students: List<Text>,  // In byte order.
+  instructors: Set<Text>,
+}
 
 pub fn Roster.is_instructor(self, name: Str) -> Bool { @instructors.has(name) }
 
@@ -20,7 +24,8 @@ pub fn read(file: Path) -> Roster {
     fail config.invalid("--roster", "{name} is on two lines, and each student needs their own name")
   }
 
-  Roster { tokens, instructors: Set.of(tokens.names_with(instructor_role)) }
+  instructors = Set.of(tokens.names_with(instructor_role))
+  Roster { tokens, students: tokens.names().filter(name => not instructors.has(name)), instructors }
 }
 
 fn repeated_name(text: Str) -> Text? {

@@ -15,7 +15,7 @@ import ./saving
 
 // Returns none if the run's link lost the request or its reply.
 pub fn perform(roster: Roster, student: Str, action: Action) -> Reply? fails Refusal {
-  // It does what was asked, and only ever to this student's bench and saved runs.
+  // It does what was asked, and only ever to this student's bench and practice runs.
   claim before Lab.start(_, who, setup, _, _, _) {
     who == student
       and action
@@ -60,6 +60,12 @@ pub fn perform(roster: Roster, student: Str, action: Action) -> Reply? fails Ref
       }
   }
 
+  // Only an instructor is shown someone else's run, and never a practice run.
+  claim before Archive.attempt { roster.is_instructor(student) }
+  claim if succeeds and action is :review(_, _, _) {
+    result is some(:page(_, record, _)) and record.attempt is not none
+  }
+
   // A command or a STOP takes effect at the time that it reaches the rig.
   claim before Lab.drive(_, _, _, _, now) { last Clock.monotonic returned time and time == now }
   claim before Lab.stop(_, _, _, now) { last Clock.monotonic returned time and time == now }
@@ -70,10 +76,17 @@ pub fn perform(roster: Roster, student: Str, action: Action) -> Reply? fails Ref
   }
 
   claim if succeeds and result is some(:page(number, record, from)) {
-    action == :fetch_trace(number, from)
-      and any Archive.record(_, _, asked) returned some(saved) {
-        asked == number and saved == record
-      }
+    if action is :review(owner, _, _) {
+      action == :review(owner, number, from)
+        and any Archive.attempt(_, who, asked) returned some(saved) {
+          who == owner and asked == number and saved == record
+        }
+    } else {
+      action == :fetch_trace(number, from)
+        and any Archive.record(_, _, asked) returned some(saved) {
+          asked == number and saved == record
+        }
+    }
   }
 
   // Whatever was asked, a student is only told that a run has ended once it's saved.
@@ -95,6 +108,7 @@ pub fn perform(roster: Roster, student: Str, action: Action) -> Reply? fails Ref
     :close(name) => close(name)
     :show_task(name) => :terms(name, saved_task(name))
     :fetch_marks(name, from_line) => fetch_marks(roster, student, name, from_line)
+    :review(owner, number, from_line) => review(owner, number, from_line)
   }
 
   if reply is some(:ended(_, _)) and not saving.wait_for_save(student) { fail :not_saved }
@@ -103,7 +117,7 @@ pub fn perform(roster: Roster, student: Str, action: Action) -> Reply? fails Ref
 
 fn is_for_instructors(action: Action) -> Bool {
   match action {
-    :assign(_, _) | :close(_) => true
+    :assign(_, _) | :close(_) | :review(_, _, _) => true
     :start(_)
       | :start_task(_)
       | :drive(_, _)
@@ -263,4 +277,8 @@ fn fetch_marks(roster: Roster, student: Str, name: TaskName, from_line: Size) ->
   }
 
   :sheet(name, marks, from_line)
+}
+
+fn review(owner: Str, number: RunNumber, from_line: Size) -> Reply fails Refusal {
+  :page(number, database.state().attempt(owner, number) else fail :no_run, from_line)
 }

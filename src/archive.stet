@@ -87,6 +87,19 @@ pub fn Archive.record(self, student: Str, number: RunNumber) -> Record? {
   @runs.get((student, number))
 }
 
+// Like `record`, but never gives a practice run.
+pub fn Archive.attempt(self, student: Str, number: RunNumber) -> Record? {
+  claim result
+    == if @runs.row((student, number)) is some(saved) and saved.attempt is not none {
+      some(saved)
+    } else {
+      none
+    }
+
+  record = try @runs.get((student, number))
+  if record.attempt is none { none } else { record }
+}
+
 // The ends of the student's newest 200 runs. They have all those in between too.
 pub fn Archive.span(self, student: Str) -> (RunNumber, RunNumber)? {
   // Both ends are the student's own runs, so it says nothing about anyone else's.

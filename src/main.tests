@@ -1,7 +1,8 @@
 // These tests run the real main on a simulated network and clock.
 import tasks
 import server/scenarios {
-  checkpoint, power_loss, send_sigterm, set_disk_fault, start, udp_connect_to, wait, write_bytes,
+  checkpoint, kill, power_loss, send_sigterm, set_disk_fault, start, udp_connect_to, wait,
+  write_bytes,
 }
 
 with scenarios
@@ -52,11 +53,13 @@ fn field(reply: Str, name: Str) -> Text {
 fn number(reply: Str, name: Str) -> Int { field(reply, name).to_int() else panic("not a number") }
 
 // Fetches every page of a trace, and returns its lines.
-fn Client.trace(self, run: Int) -> List<Text> {
+fn Client.trace(self, run: Int) -> List<Text> { @all_lines("TRACE", "{run}") }
+
+fn Client.all_lines(self, verb: Str, rest: Str) -> List<Text> {
   var lines = List<Text>()
   loop {
     wait(10ms)
-    page = @ask("TRACE", "{run} {lines.size}")
+    page = @ask(verb, "{rest} {lines.size}")
     for line in page.lines()[1..] { lines.push(line) }
     if lines.size == number(page, "lines") { return lines }
   }
@@ -909,6 +912,126 @@ test "whatever fails, a mark that was shown stays, along with its trace and its 
     } else {
       expect again.ask("START", "task=quiz").starts_with("STARTED")
     }
+  })
+}
+
+test "an instructor reviews saved attempts, and can't reach any other run" {
+  with_server(() => {
+    (prof, ann) = (log_in("prof"), log_in("ann"))
+    _ = prof.ask("ASSIGN", "quiz attempts=1")
+    _ = ann.ask("START")
+    _ = ann.ask("DRIVE", "1 1 0")
+    _ = ann.ask("STOP", "1")
+    _ = ann.begin("quiz")
+    for run in ["ann 1", "ann 2", "ann 3", "bob 2", "nobody 2"] {
+      expect prof.ask("REVIEW", run) == "ERR no_run"
+    }
+
+    for (verb, rest) in [("TRACE", "1"), ("DRIVE", "2 9 9"), ("STOP", "2")] {
+      expect prof.ask(verb, rest) == "ERR no_run"
+    }
+
+    _ = ann.ask("STOP", "2")
+    expect prof.ask("REVIEW", "ann 2") == ann.ask("TRACE", "2")
+    expect ann.ask("REVIEW", "ann 2") == "ERR forbidden"
+
+    // Roles are as the roster now has them, and an attempt stays when its student leaves.
+    expect start_with_roster("prof 0 {token_of("prof")}\nbob 1 {token_of("bob")}\n") is none
+    expect log_in("prof").ask("REVIEW", "ann 2") == "ERR forbidden"
+    expect log_in("bob").ask("REVIEW", "ann 2").ends_with(" task=quiz attempt=1")
+  })
+}
+
+test "a task from start to finish" {
+  with_server(() => {
+    var prof = log_in("prof"), ann = log_in("ann")
+    _ = prof.ask("ASSIGN", lab1)
+
+    // A run with no command is practice.
+    for _ in 0..2 {
+      expect ann.ask("START", "task=lab1") == "STARTED run=1 delay=40 loss=0 knock=800 task=lab1"
+    }
+
+    expect ann.ask("START", "delay=40 knock=800") == "BUSY run=1"
+    expect ann.ask("START", "task=lab1 loss=0") == "ERR syntax"
+    _ = ann.ask("STOP", "1")
+    expect ann.summary(1).ends_with(" delay=40 loss=0 knock=800")
+    expect ann.ask("MARKS", "lab1")
+      == "SHEET task=lab1 from=0 next=1 lines=1\nmark ann used=0 best=0 run=0"
+    expect prof.ask("REVIEW", "ann 1") == "ERR no_run"
+
+    // The first attempt.
+    expect ann.begin("lab1") == 2
+    wait(11s)
+    _ = ann.ask("STOP", "2")
+    first = ann.trace(2)
+    expect first[0].ends_with(" delay=40 loss=0 knock=800 task=lab1 attempt=1")
+    expect first[1].starts_with("knock t=5000 ") and first[2].starts_with("knock t=10000 ")
+    expect first[1..3].all(line => number(line, "spin").abs() == 800)
+    expect first[3..].all(line => line.words().list() is ["sample", _, "0", _, _, _])
+    for from in ["", "29", "999"] {
+      expect prof.ask("REVIEW", "ann 2 {from}") == ann.ask("TRACE", "2 {from}")
+    }
+
+    expect log_in("bob").ask("REVIEW", "ann 2") == "ERR forbidden"
+
+    // A shutdown costs no attempt.
+    expect ann.begin("lab1") == 3
+    send_sigterm()
+    start([])
+    (prof, ann) = (log_in("prof"), log_in("ann"))
+    expect field(ann.summary(3), "why") == "shutdown" and ann.summary(3).ends_with(" knock=800")
+    expect number(ann.ask("MARKS", "lab1"), "used") == 1
+    expect ann.begin("lab1") == 4
+    wait(3s)
+    _ = ann.ask("STOP", "4")
+    second = ann.trace(4)
+    expect second[0].ends_with(" task=lab1 attempt=2")
+    expect ann.ask("START", "task=lab1") == "ERR no_attempts"
+    (one, two) = (number(first[0], "balance_ms"), number(second[0], "balance_ms"))
+    sheet = """
+      SHEET task=lab1 from=0 next=3 lines=3
+      mark ann used=2 best={max(one, two)} run={if one >= two { 2 } else { 4 }}
+      mark bob used=0 best=0 run=0
+      mark cy used=0 best=0 run=0
+      """
+    expect prof.ask("MARKS", "lab1") == sheet
+
+    // The attempts outlast 200 practice runs and a crash.
+    for run in 5..=204 {
+      wait(10ms)
+      expect ann.ask("START") == "STARTED run={run} delay=0 loss=0"
+      _ = ann.ask("STOP", "{run}")
+    }
+
+    kill()
+    start([])
+    (prof, ann) = (log_in("prof"), log_in("ann"))
+    expect ann.ask("RUNS") == "SAVED first=5 last=204" and ann.ask("TRACE", "3") == "ERR no_run"
+    expect ann.trace(2) == first and prof.all_lines("REVIEW", "ann 2") == first
+    expect ann.trace(4) == second and prof.all_lines("REVIEW", "ann 4") == second
+    expect prof.ask("MARKS", "lab1") == sheet
+    expect ann.ask("START", "task=lab1") == "ERR no_attempts"
+
+    // At CLOSE, an attempt that's under way counts, and a run that's waiting can't begin.
+    (bob, cy) = (log_in("bob"), log_in("cy"))
+    _ = bob.begin("lab1")
+    _ = cy.ask("START", "task=lab1")
+    expect prof.ask("CLOSE", "lab1") == lab1_closed
+    expect bob.ask("DRIVE", "1 2 0").starts_with("READING")
+    expect cy.ask("DRIVE", "1 1 0") == "ERR closed"
+    for client in [bob, cy] { _ = client.ask("STOP", "1") }
+    expect [bob, cy].map(client => number(client.ask("MARKS", "lab1"), "used")) == [1, 0]
+    for _ in 0..2 {
+      for name in ["ann", "bob", "cy"] {
+        expect log_in(name).ask("START", "task=lab1") == "ERR closed"
+      }
+
+      send_sigterm()
+      start([])
+    }
+
+    expect log_in("prof").ask("ASSIGN", lab1) == lab1_closed
   })
 }
 

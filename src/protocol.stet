@@ -29,9 +29,10 @@ pub type Action =
   | close(TaskName)
   | show_task(TaskName)
   | fetch_marks(task: TaskName, from_line: Size)
+  | review(student: Text, run: RunNumber, from_line: Size)
 
 const verbs: List<Text> = [
-  "LOGIN", "START", "DRIVE", "STOP", "RUNS", "TRACE", "ASSIGN", "CLOSE", "TASK", "MARKS",
+  "LOGIN", "START", "DRIVE", "STOP", "RUNS", "TRACE", "ASSIGN", "CLOSE", "TASK", "MARKS", "REVIEW",
 ]
 
 // Whether a datagram is meant for this server. No reply begins with a verb, so two servers can't be
@@ -63,6 +64,9 @@ pub fn parse(datagram: [u8]) -> Request? {
     ["TASK", key, name] => :in_session(key, :show_task(try TaskName.of(name)))
     ["MARKS", key, name, ..] => {
       :in_session(key, :fetch_marks(try TaskName.of(name), try parse_from(words[3..])))
+    }
+    ["REVIEW", key, student, number, ..] => {
+      :in_session(key, :review(student, try parse_run(number), try parse_from(words[4..])))
     }
     else => none
   }

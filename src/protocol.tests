@@ -22,6 +22,7 @@ test "a number that's out of range is refused, and not clamped" {
     "TRACE k 1 -1",
     "TRACE k 1 0 0",
     "MARKS k a -1",
+    "REVIEW k ann 0",
   )
   expect parse(request) is none
 }

@@ -1266,3 +1266,194 @@ test "students whose runs start and stop together each get their own trace" {
     }
   })
 }
+
+// ## Grading, against a model
+
+type Person = ann | bob | prof
+
+// Each task has a delay of its own, so a summary shows whose terms a run was on.
+table Job | attempts: Int | delay: Int {
+  quiz    | 1             | 2
+  exam    | 2             | 4
+}
+
+type GradingStep =
+  | assign(Person, Job)
+  | close(Person, Job)
+  | start_run(Person, Job?)
+  | drive(Person)
+  | stop(Person)
+  | whole_run(Person, Job)
+  | let_time_run_out
+  | restart
+  | cut_power
+
+type GradingSteps = List<GradingStep> where it.size <= 20
+
+data GradedRun { job: Job?, has_begun: Bool = false, why: Text? = none }
+
+fn GradedRun.is_attempt_at(self, job: Job) -> Bool {
+  @job == job and @has_begun and (@why == "stopped" or @why == "time_up")
+}
+
+// A course by README.md. `clients` and `runs` have an item for each Person.
+type Course { clients: List<Client>, runs: List<List<GradedRun>>, is_open: Map<Job, Bool> = Map() }
+
+fn log_everyone_in() -> List<Client> { Person.all.map(person => log_in(person.name)) }
+
+fn Course.ask(self, person: Person, verb: Str, rest: Str) -> Text {
+  wait(5ms)
+  @clients[Int(person)].ask(verb, rest)
+}
+
+fn Course.current(self, person: Person) -> GradedRun? {
+  run = try @runs[Int(person)].last()
+  if run.why is none { run } else { none }
+}
+
+fn Course.assign(edit self, person: Person, job: Job) {
+  reply = @ask(person, "ASSIGN", "{job.name} attempts={job.attempts} delay={job.delay}")
+  if person is not :prof {
+    expect reply == "ERR forbidden"
+    return
+  }
+
+  expect field(reply, "state") == if @is_open.get_or_insert(job, true) { "open" } else { "closed" }
+}
+
+fn Course.close(edit self, person: Person, job: Job) {
+  reply = @ask(person, "CLOSE", job.name)
+  if person is not :prof {
+    expect reply == "ERR forbidden"
+  } else if not @is_open.has(job) {
+    expect reply == "ERR no_task"
+  } else {
+    expect field(reply, "state") == "closed"
+    @is_open[job] = false
+  }
+}
+
+fn Course.refusal(self, person: Person, job: Job) -> Text? {
+  if not (@is_open.get(job) else return "ERR no_task") { return "ERR closed" }
+  used = @runs[Int(person)].count(run => run.is_attempt_at(job))
+  if used == job.attempts { "ERR no_attempts" } else { none }
+}
+
+fn Course.start_run(edit self, person: Person, job: Job?) {
+  option = if job is some(it) { " task={it.name}" } else { "" }
+  reply = @ask(person, "START", option)
+  if job is some(it) and @refusal(person, it) is some(refusal) {
+    expect reply == refusal
+    return
+  }
+
+  if @current(person) is none { @runs[Int(person)].push(GradedRun { job }) }
+  latest = @runs[Int(person)].size
+  if @current(person) == (GradedRun { job }) {
+    expect reply == "STARTED run={latest} delay={job?.delay else 0} loss=0{option}"
+  } else {
+    expect reply == "BUSY run={latest}"
+  }
+}
+
+fn Course.drive(edit self, person: Person) {
+  run = @current(person) else return
+  latest = @runs[Int(person)].size
+  reply = @ask(person, "DRIVE", "{latest} 1 0")
+  if not run.has_begun and run.job is some(job) and @is_open.get(job) == false {
+    expect reply == "ERR closed"
+  } else {
+    expect reply.starts_with("READING run={latest} ")
+    @runs[Int(person)][latest - 1].has_begun = true
+  }
+}
+
+fn Course.stop(edit self, person: Person) {
+  if @current(person) is none { return }
+  latest = @runs[Int(person)].size
+  expect @ask(person, "STOP", "{latest}") == "ENDED run={latest} why=stopped"
+  @runs[Int(person)][latest - 1].why = "stopped"
+}
+
+fn Course.perform(edit self, step: GradingStep) {
+  match step {
+    :assign(person, job) => @assign(person, job)
+    :close(person, job) => @close(person, job)
+    :start_run(person, job) => @start_run(person, job)
+    :drive(person) => @drive(person)
+    :stop(person) => @stop(person)
+    :whole_run(person, job) => {
+      @start_run(person, job)
+      @drive(person)
+      wait(700ms)
+      @stop(person)
+    }
+    :let_time_run_out => {
+      wait(62s)
+      for edit runs in @runs {
+        for edit run in runs {
+          if run.has_begun and run.why is none { run.why = "time_up" }
+        }
+      }
+    }
+    :restart | :cut_power => {
+      if step is :restart { send_sigterm() } else { power_loss() }
+      start([])
+      @clients = log_everyone_in()
+      for edit runs in @runs {
+        if step is :cut_power { runs.retain(run => run.why is not none) }
+        for edit run in runs {
+          if run.why is none { run.why = "shutdown" }
+        }
+      }
+    }
+  }
+}
+
+// Checks each of the person's runs at this task, and works out their mark from the traces.
+fn Course.check_attempts(self, person: Person, job: Job) -> Text {
+  var used = 0, best = 0, best_run = 0
+  for index, run in @runs[Int(person)] {
+    if not run.is_attempt_at(job) { continue }
+    used += 1
+    page = @ask(person, "TRACE", "{index + 1}")
+    expect page.lines()[1].ends_with(" delay={job.delay} loss=0 task={job.name} attempt={used}")
+    expect @ask(:prof, "REVIEW", "{person.name} {index + 1}") == page
+    if used == 1 or number(page, "balance_ms") > best {
+      (best, best_run) = (number(page, "balance_ms"), index + 1)
+    }
+  }
+
+  "mark {person.name} used={used} best={best} run={best_run}"
+}
+
+fn Course.check(self) {
+  for job, _ in @is_open {
+    [ann, bob, _] =
+      Person.all.map(person => @check_attempts(person, job))[..] else panic("there are three")
+    expect @ask(:ann, "MARKS", job.name).lines()[1..].join("\n") == ann
+    expect @ask(:bob, "MARKS", job.name).lines()[1..].join("\n") == bob
+    expect @ask(:prof, "MARKS", job.name).lines()[1..].join("\n")
+      == "{ann}\n{bob}\nmark cy used=0 best=0 run=0"
+  }
+
+  for person in Person.all {
+    for index, run in @runs[Int(person)] {
+      if Job.all.any(job => run.is_attempt_at(job)) { continue }
+      expect not @ask(person, "TRACE", "{index + 1}").contains("task=")
+      expect @ask(:prof, "REVIEW", "{person.name} {index + 1}") == "ERR no_run"
+    }
+  }
+}
+
+// Random steps seldom set a task in time, so the exam is set first.
+test "attempts and marks are as README.md says, whatever is sent" (steps: GradingSteps) {
+  with_server(() => {
+    var course = Course { clients: log_everyone_in(), runs: [[], [], []] }
+    course.assign(:prof, :exam)
+    for step in steps {
+      course.perform(step)
+      course.check()
+    }
+  })
+}

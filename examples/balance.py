@@ -1,7 +1,8 @@
 #!/usr/bin/env python3
 """A starting point for students: balances the pole for one run, and prints its trace.
 
-    balance.py HOST:PORT TOKEN SECONDS [delay=MS] [loss=PERCENT]
+    balance.py HOST:PORT TOKEN SECONDS [delay=MS] [loss=PERCENT] [knock=K]
+    balance.py HOST:PORT TOKEN SECONDS task=NAME
 """
 import socket
 import sys
@@ -65,6 +66,8 @@ def drive(lab, key, run, seconds):
         for reply in receive(lab, start + seq * PERIOD):
             if reply.startswith("ENDED"):
                 return
+            if reply.startswith("ERR closed"):
+                sys.exit("DRIVE failed: ERR closed")
             if reply.startswith("READING"):
                 seen = fields(reply)
                 controller.update(int(seen["t"]), int(seen["position"]), int(seen["angle"]))

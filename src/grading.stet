@@ -1,6 +1,7 @@
 // The tasks that instructors set, the attempts that students make at them, and their marks.
 must only panic explicitly
 
+import ./archive { RunNumber }
 import ./conditions { Conditions }
 import ./trace { Ticks }
 
@@ -26,7 +27,7 @@ pub data Attempt { task: TaskName, number: AttemptCount }
 pub data Setup { conditions: Conditions, attempt: Attempt? = none }
 
 // How an attempt went.
-pub data Score { run: Int, balanced: Ticks }
+pub data Score { run: RunNumber, balanced: Ticks }
 
 // Returns none if a student who has had `used` attempts has no more.
 pub fn Terms.next_setup(self, name: TaskName, used: Size) -> Setup? {
@@ -61,7 +62,8 @@ pub spec fn is_best(mark: Mark, scores: [Score]) -> Bool {
 pub fn mark(student: Str, scores: [Score]) -> Mark {
   claim result.student == student and is_best(result, scores)
 
-  best = scores.max_by(score => (score.balanced, -score.run)) else Score { run: 0, balanced: 0 }
+  best = scores.max_by(score => (score.balanced, -score.run))
+    else return Mark { student, used: 0, best: 0, run: 0 }
   Mark { student, used: scores.size, best: best.balanced, run: best.run }
 }
 

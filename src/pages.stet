@@ -91,7 +91,7 @@ fn line(record: Record, index: Size) -> Text {
   if index == 0 { return summary_line(record) }
   if index <= interventions.size { return intervention_line(interventions[index - 1]) }
   at = index - 1 - interventions.size
-  if at < knocks.size { return knock_line(at, knocks[at]) }
+  if at < knocks.size { return knock_line(knocks, at) }
   sample_line(at - knocks.size, record.trace.samples[at - knocks.size])
 }
 
@@ -110,8 +110,10 @@ fn intervention_line(spell: Intervention) -> Text {
     + "seq={spell.cause.sequence} push={spell.cause.push} replaced={spell.replaced}\n"
 }
 
-fn knock_line(index: Size, knock: Knock) -> Text {
-  "knock t={(index + 1) * trace.ticks_per_knock * cart.tick_ms} spin={knock}\n"
+fn knock_line(knocks: [Knock], index: Size) -> Text {
+  require index < knocks.size
+
+  "knock t={(index + 1) * trace.ticks_per_knock * cart.tick_ms} spin={knocks[index]}\n"
 }
 
 // There are over a thousand of these, so their fields have no names.

@@ -45,6 +45,11 @@ pub fn perform(roster: Roster, student: Str, action: Action) -> Reply? fails Ref
         == if task.is_closed { Action.close(name) } else { Action.assign(name, task.terms) }
   }
 
+  // A task is only ever shown as it is on disk.
+  claim if succeeds and result is some(:terms(name, task)) {
+    any saved_task(asked) returned saved { asked == name and saved == task }
+  }
+
   // A student only sees their own mark, and an instructor sees every student's.
   claim before Archive.scores_of(_, _, who) { who == student or roster.is_instructor(student) }
   claim if succeeds and result is some(:sheet(task, marks, from)) {

@@ -29,6 +29,7 @@ claim never uses rig.Rig.knock except [run.Run.tick]
 claim never uses rig.Rig.tick except [run.Run.tick]
 claim never uses rig.Rig.accept except [run.Run.accept]
 claim never uses trace.Trace.add_student_tick except [run.Run.tick]
+claim never uses trace.Trace.add_knock except [run.Run.tick]
 
 // The claims on `server.answer` and `actions.perform` keep a student to their own runs. These say
 // that there's no way around them.

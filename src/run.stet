@@ -25,6 +25,7 @@ pub type Run {
   claim @trace.elapsed < run_ticks or @phase is :ended(_)
   // Until it ends, it has had a new command exactly if its clock is going.
   claim @phase is :ended(_) or (@phase is :waiting) == (@rig.newest.sequence == 0)
+  claim every method { @planned_knocks == old @planned_knocks }
 
 pub spec fn takeovers(before: Rig, after: Rig) -> Int {
   if after.is_guardian_driving and not before.is_guardian_driving { 1 } else { 0 }
@@ -61,6 +62,8 @@ pub spec fn ticks_by(run: Run, now: MonotonicTime) -> Int {
 
 // The pole gets one of `planned_knocks` every 5 seconds, for as long as they last.
 pub fn new(tilt: Angle, planned_knocks: [Knock] = []) -> Run {
+  claim result.planned_knocks == planned_knocks
+
   Run { rig: rig.new(tilt), trace: trace.new(), planned_knocks }
 }
 

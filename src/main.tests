@@ -1284,6 +1284,7 @@ type GradingStep =
   | drive(Person)
   | stop(Person)
   | whole_run(Person, Job)
+  | close_and_drive(Job)
   | let_time_run_out
   | restart
   | cut_power
@@ -1388,6 +1389,10 @@ fn Course.perform(edit self, step: GradingStep) {
       wait(700ms)
       @stop(person)
     }
+    :close_and_drive(job) => {
+      @close(:prof, job)
+      for person in Person.all { @drive(person) }
+    }
     :let_time_run_out => {
       wait(62s)
       for edit runs in @runs {
@@ -1446,11 +1451,25 @@ fn Course.check(self) {
   }
 }
 
-// Random steps seldom set a task in time, so the exam is set first.
-test "attempts and marks are as README.md says, whatever is sent" (steps: GradingSteps) {
+type HeadStart = Int where 0 <= it <= 3
+
+// Random steps seldom get far, so the exam is set first, and each person may be partway through it.
+test "attempts and marks are as README.md says, whatever is sent" (
+  head_starts: [HeadStart; 3],
+  steps: GradingSteps,
+) {
   with_server(() => {
     var course = Course { clients: log_everyone_in(), runs: [[], [], []] }
     course.assign(:prof, :exam)
+    for person in Person.all {
+      opening: List<GradingStep> = [
+        :whole_run(person, :exam),
+        :start_run(person, :exam),
+        :drive(person),
+      ]
+      for step in opening[..head_starts[Int(person)]] { course.perform(step) }
+    }
+
     for step in steps {
       course.perform(step)
       course.check()

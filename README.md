@@ -4,24 +4,63 @@ A UDP server that gives each student of a control course a simulated cart and po
 A student's controller sends motor commands and gets coarse readings back, through extra delay and
 loss if they ask for it. A guardian brakes the cart at the last moment at which it can still stop on
 the rail. Afterward the student fetches a trace of their balance time, effort and interventions.
+An instructor can set graded tasks, review the attempts at them, and fetch a mark sheet.
 
 ## Running it
 
     stet build
     token=$(python3 -c 'import secrets; print(secrets.token_hex(16))')
-    echo "ann 0 $token" > roster
+    prof=$(python3 -c 'import secrets; print(secrets.token_hex(16))')
+    printf 'ann 0 %s\nprof 1 %s\n' $token $prof > roster
     tmp/main --listen 127.0.0.1:7000 --roster roster --data data &
     sleep 1
     examples/balance.py 127.0.0.1:7000 $token 5 delay=40 loss=10
 
-The roster is an ordinary file with a line `NAME 0 TOKEN` for each student, and is read at startup.
-Runs are filed by name, so the server won't start if a name is on two lines. The 0 is a role, which
-the lab doesn't use. Give each student a random token. Nothing is encrypted.
+The roster is an ordinary file with a line `NAME ROLE TOKEN` for each person, and is read at
+startup. Role 1 is an instructor, and any other is a student. Runs are filed by name, so the server
+won't start if a name is on two lines. Give each person a random token. Nothing is encrypted, so
+whoever can read someone's datagrams can act as them.
 examples/balance.py is a small controller that students can start from.
 
+**Use a new data folder for each class.** Data stays under its student's name when they leave the
+roster, so a later student with that name would get their traces, marks and used attempts. A folder
+from before there were tasks still opens, but the older program can't open it again afterward.
+
 One core kept up with 500 students sending 50 commands a second, in 70 MB. It saturated at about
-45,000 commands a second, and beyond that datagrams are late or dropped. Saved runs are also held
-in memory, at about 11 KB for a typical full minute.
+45,000 commands a second, and beyond that datagrams are late or dropped.
+
+**Memory.** Saved runs are all held in memory, at about 11 KB for a typical full minute. Each
+student keeps their newest 200 runs and every attempt, so allow 2.2 MB a student, and 11 KB for each
+attempt that the tasks give them. For a class of 500, that's 1.1 GB, and 55 MB more for each task of
+10 attempts. A run that keeps calling the guardian takes ten times the usual room or more. Leave
+room to spare: if the runs outgrow memory, saves and requests fail for everyone until the server is
+restarted with more.
+
+## Grading a task
+
+examples/instructor.py does an instructor's part. With the server above, set a task that allows two
+attempts, with 40 ms of delay and knocks of 800 mrad/s:
+
+    $ examples/instructor.py 127.0.0.1:7000 $prof assign lab1 attempts=2 delay=40 knock=800
+    TERMS task=lab1 state=open attempts=2 delay=40 loss=0 knock=800
+
+A student makes an attempt by naming the task. They can practice as often as they like by giving
+`delay=40 knock=800` instead.
+
+    $ examples/balance.py 127.0.0.1:7000 $token 60 task=lab1
+
+At the deadline, close the task and print the sheet as CSV. An attempt that's under way still
+counts, so the marks are final a little over a minute after the close.
+
+    $ examples/instructor.py 127.0.0.1:7000 $prof close lab1
+    TERMS task=lab1 state=closed attempts=2 delay=40 loss=0 knock=800
+    $ examples/instructor.py 127.0.0.1:7000 $prof sheet lab1
+    student,used,best_ms,run
+    ann,1,41200,2
+
+The last column is the run that earned the mark. To read its trace:
+
+    $ examples/instructor.py 127.0.0.1:7000 $prof review ann 2
 
 ## The rig
 
@@ -30,7 +69,17 @@ to 50 mrad from upright. A command, or *push*, is the cart's acceleration, from 
 mm/s². The motor holds it until the next one. A positive angle leans the way that a positive push
 goes. Readings are rounded to 5 mm and 5 mrad.
 
+With θ as the pole's angle from upright in radians, and a as the cart's acceleration in m/s²:
+
+    θ'' = (g sin θ − a cos θ) / l − b θ'
+
+Here g is 9.81 m/s², l is 1 m, and b, the hinge's friction, is 0.05 per second. The pole doesn't
+affect the cart. Each tick updates the spin θ' first, and then the angle from the new spin.
+
 A run starts at its first command, goes on in real time in ticks of 10 ms, and lasts a minute.
+
+With `knock=K`, the pole's spin changes by K mrad/s just before the tick that begins at 5000 ms, and
+every 5000 ms after. Each knock goes one way or the other at random. The cart isn't touched.
 
 The guardian looks ahead at each command and each tick. If one more tick of the push would leave
 too little room to stop, it brakes at 10000 mm/s² instead. It keeps the motor until a new command
@@ -47,11 +96,17 @@ are whole, and times are in ms. If no reply comes, any request can safely be sen
 | Request | Reply |
 |-|-|
 | `LOGIN token` | `WELCOME key`. The key works only from the address and port that asked for it. |
-| `START key [delay=MS] [loss=PERCENT]` | `STARTED run=1 delay=40 loss=10`, or `BUSY run=1` if that run has to end first |
+| `START key [delay=MS] [loss=PERCENT] [knock=K]` | `STARTED run=1 delay=40 loss=10`, or `BUSY run=1` if that run has to end first |
+| `START key task=name` | `STARTED run=1 delay=40 loss=0 knock=800 task=lab1`, or `BUSY run=1` |
 | `DRIVE key run seq push` | `READING run=1 seq=7 command=applied t=120 position=-15 angle=35 interventions=0`, or `ENDED …` |
 | `STOP key run` | `ENDED run=1 why=stopped`. A run can also end by `time_up` or `shutdown`. |
-| `RUNS key` | `SAVED first=1 last=4`, or `SAVED none` |
+| `RUNS key` | `SAVED first=1 last=4`, which spans the newest 200 runs at most, or `SAVED none` |
 | `TRACE key run [from]` | `PAGE run=1 from=0 next=30 lines=1203` and some lines, or `BUSY run=1` until the run ends |
+| `TASK key name` | `TERMS task=lab1 state=open attempts=2 delay=40 loss=0 knock=800` |
+| `MARKS key name [from]` | `SHEET task=lab1 from=0 next=3 lines=3` and some lines |
+| `ASSIGN key name attempts=N [delay=MS] [loss=PERCENT] [knock=K]` | `TERMS …`. For instructors. |
+| `CLOSE key name` | `TERMS …`, with `state=closed`. For instructors. |
+| `REVIEW key student run [from]` | The same as that student's TRACE, if the run is an attempt. For instructors. |
 
 Number a run's commands upward from 1. In a reading, `command` is `applied`, `braking` if the
 guardian replaced it, or `stale` if its number wasn't the highest yet and it was ignored.
@@ -59,10 +114,11 @@ guardian replaced it, or `stale` if its number wasn't the highest yet and it was
 `ENDED` is only sent once the run is on disk, whichever request it answers.
 
 `delay` (0 to 500) is added to each DRIVE's round trip, half each way. `loss` (0 to 100) is the
-chance that a DRIVE is dropped, and again that its reply is. Other requests aren't affected.
+chance that a DRIVE is dropped, and again that its reply is. Other requests aren't affected. `knock`
+is 0 to 2000. All three are 0 by default. Unless `knock` is 0, STARTED and the summary add it.
 
 To fetch a whole trace, ask again from `next` until that reaches `lines`. It has a summary, every
-intervention, and a sample for each 50 ms, which is `t position angle push driver`:
+intervention, every knock, and a sample for each 50 ms, which is `t position angle push driver`:
 
     summary why=stopped ms=400 balance_ms=190 guardian_ms=60 effort=3400 interventions=1 delay=40 loss=5
     intervention t=340 ms=60 seq=3 push=10000 replaced=1
@@ -71,7 +127,27 @@ intervention, and a sample for each 50 ms, which is `t position angle push drive
     sample 400 780 -875 -10000 guardian
 
 An intervention names the command that would have left too little room, and counts the commands
-that were answered with `braking`.
+that were answered with `braking`. A knock's line is like `knock t=5000 spin=-800`.
+
+**Tasks.** A name is 1 to 20 characters from a-z, 0-9 and hyphen, and N is 1 to 10. Terms never
+change, though repeating them is harmless, and CLOSE is for good. TERMS is only sent once it's on
+disk.
+
+**Attempts.** `task=name` has to be the only option of its START. It's refused with `closed`, or
+else `no_attempts`, ahead of BUSY. The run is an attempt if a command starts its clock and it ends
+by STOP or `time_up`, and its summary then ends like `task=lab1 attempt=1`. Any other run is
+practice, so a repeated START, a shutdown or a crash costs no attempt. An attempt that's under way
+at CLOSE finishes and counts, and a run that's still waiting gets `ERR closed` for each DRIVE.
+Attempts are kept for good, and TRACE finds them even when RUNS no longer spans them.
+
+**Marks.** The sheet is paged like a trace. An instructor gets a line for each student on the
+roster, in byte order of name, and a student gets only their own. Instructors can try a task, but
+have no line.
+
+    mark ann used=2 best=41200 run=7
+
+`best` is the highest balance time among the student's saved attempts, and `run` is the earliest one
+to get it. With no attempts, all three numbers are 0.
 
 A refusal is `ERR` and one of these words:
 
@@ -80,9 +156,14 @@ A refusal is `ERR` and one of these words:
 | `syntax` | The request isn't well formed, or a number is out of range. |
 | `bad_token` | The token isn't on the roster. |
 | `bad_key` | Log in again. The address has changed, or the server has restarted. |
-| `no_run` | You have no such run. For DRIVE and STOP, it isn't your latest. |
+| `no_run` | You have no such run. For DRIVE and STOP, it isn't your latest. For REVIEW, it isn't a saved attempt. |
 | `slow_down` | You've sent over 200 requests a second, or too many wrong tokens. |
-| `not_saved` | The run has ended, but the disk hasn't taken it yet. Try again. |
+| `not_saved` | The disk hasn't yet taken your finished run, or an ASSIGN or CLOSE of this task. Try again. |
+| `forbidden` | Only an instructor may ask that. |
+| `no_task` | No task has that name. |
+| `taken` | A task has that name already, with other terms. |
+| `closed` | The task has been closed. |
+| `no_attempts` | You've had all the attempts that the task allows. |
 
 ## What's proved and what's tested
 
@@ -97,6 +178,9 @@ or that a request doesn't panic, so that's only tested.
   each tick the motor either brakes or obeys the command with the highest number.
 - The pole feels what the motor did, so it feels the braking and not the command that was replaced.
   How it then swings, and when it counts as balanced, is only tested.
+- A run is set up with 11 knocks of the size asked for, or none if that's 0. Each comes just before
+  its tick, moves only the pole, and goes in the trace. How much it changes the spin, and that its
+  direction can't be predicted, is only tested.
 
 **The trace**
 - Each takeover adds an intervention, with its start and the command that caused it. That one then
@@ -112,11 +196,11 @@ or that a request doesn't panic, so that's only tested.
   has the time, the count of interventions, and the position and angle to the nearest 5, as they
   stand when the command reaches the rig. Turning the angle into whole mrad is only tested.
 - The text of a PAGE has the saved run's lines in order, and at least one if any are left. So its
-  summary gives the score that was recorded, and it lists every intervention. What goes into a
-  sample, and that a page fits in 1,200 bytes, is only tested.
-- A command crosses the run's link once before it reaches the rig, and its reply crosses once, though
-  a refusal may come straight back. How often the link drops one, and how long it takes, is only
-  tested.
+  summary gives the score that was recorded, and it lists every intervention and knock. What goes
+  into a sample, and that a page fits in 1,200 bytes, is only tested.
+- A command crosses the run's link once before it reaches the rig, and its reply crosses once,
+  though a refusal may come straight back. How often the link drops one, and how long it takes, is
+  only tested.
 
 **Keeping students apart**
 - A request is only carried out for the student who owns its key, and only from the address that
@@ -126,29 +210,54 @@ or that a request doesn't panic, so that's only tested.
 - Starting, driving or stopping a run changes no other student's run. What the lab answers or
   refuses for a student doesn't depend on anyone else's latest run. src/privacy.stet proves that of
   the methods that it lists, so a new one has to be added there.
-- A request only looks up its own student's saved runs. That the whole server, with its saver and
-  its restarts, answers each student as if they were alone is only tested, against a model. That
-  leaves out how long a reply takes, and `not_saved`, since all students share one disk.
+- A student's request only looks up their own saved runs and marks. An instructor's can also look up
+  other people's attempts and marks, but never their practice runs. Only an instructor sets or
+  closes a task. Reading the roles from the roster is only tested.
+- That the whole server, with its saver and its restarts, answers each student as if they were alone
+  is only tested, against a model. That leaves out how long a reply takes, and `not_saved`, since
+  all students share one disk.
 
 **Saved runs**
 - A finished run is passed to the store unchanged, under its own student and number. A START can't
-  replace a run that isn't marked as saved, and the saver only marks one that the store has accepted.
+  replace a run that isn't marked as saved, and the saver only marks one that the store has
+  accepted.
 - No request is answered with ENDED until the run is marked as saved.
-- A saved run never changes, and is only removed when the student has a run numbered 200 higher.
-  This is also checked at run time, before every save.
+- A saved run never changes. An attempt is never removed, and a practice run only when the student
+  has a run numbered 200 higher. This is also checked at run time, before every save.
 - These take the store's word for what it does. That a run is on disk before it's confirmed or
   shown, and that it survives crashes and a bad disk, is only tested. So is giving each run a new
   number, without which it would be taken for a repeat and dropped.
 
+**Tasks and marks**
+- A saved task's terms never change, and it never reopens or goes. A task is only shown as the store
+  has it.
+- A START on a task only sets up a run if the task was open, on its terms, and if the student has
+  fewer saved attempts than it allows. That none slips in between the count and the setup is only
+  tested. But before every save, the store checks at run time that an attempt is the next one,
+  within the limit and on the task's terms.
+- The first command of such a run only reaches the rig if the task was found open after the command
+  had crossed the link. That no CLOSE comes between that look and the command is only tested.
+- A run is saved as an attempt exactly if it was set up as one, had a new command, and wasn't ended
+  by a shutdown. Its balance time is then added to its student's scores for that task, and those
+  change in no other way.
+- A mark is the best of those scores, with the earliest run on a tie, so it never falls. The text of
+  a SHEET has the marks in order, and at least one if any are left. Who is on the sheet and in what
+  order, and that a page fits in 1,200 bytes, is only tested.
+- These too take the store's word. Tasks, attempts and marks across restarts are tested against a
+  model, and against crashes and a bad disk.
+
 The rest is only tested. That includes parsing, the text of the other replies, which way the pole
 starts leaning, and the limits on pace and logins. The scripts in test/ run the built server with
-the example controller and a class of 300.
+the example scripts, a class of 300 that drives at once, a sheet of 500, and a data folder from
+before there were tasks.
 
 ## The code
 
-- **cart, pole, rig, trace** and **run** are the simulation, which never waits.
-- **protocol** and **pages** read and write the text.
+- **cart, pole, rig, trace** and **run** are the simulation, which never waits. A run's
+  **conditions** are its link and its knocks, and **grading** has the tasks, attempts and marks.
+- **protocol**, **pages** and **sheet** read and write the text.
 - **server** receives datagrams and checks the **roster** and **sessions**, and **actions** carries
   out each request, over a **link** if it's a motor command.
-- **lab** holds each student's latest run, and **saving** moves finished ones to the **archive**.
-  **privacy** is a proof about the lab, and never runs.
+- **lab** holds each student's latest run, and **pending** holds changes to tasks. **saving** moves
+  finished runs and those changes to the **archive**. **privacy** is a proof about the lab, and
+  never runs.

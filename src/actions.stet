@@ -45,11 +45,6 @@ pub fn perform(roster: Roster, student: Str, action: Action) -> Reply? fails Ref
         == if task.is_closed { Action.close(name) } else { Action.assign(name, task.terms) }
   }
 
-  // A task is only ever shown as it is on disk.
-  claim if succeeds and result is some(:terms(name, task)) {
-    any saved_task(asked) returned saved { asked == name and saved == task }
-  }
-
   // A student only sees their own mark, and an instructor sees every student's.
   claim before Archive.scores_of(_, _, who) { who == student or roster.is_instructor(student) }
   claim if succeeds and result is some(:sheet(task, marks, from)) {
@@ -111,7 +106,7 @@ pub fn perform(roster: Roster, student: Str, action: Action) -> Reply? fails Ref
     :fetch_trace(number, from_line) => fetch_trace(student, number, from_line)
     :assign(name, terms) => assign(name, terms)
     :close(name) => close(name)
-    :show_task(name) => :terms(name, saved_task(name))
+    :show_task(name) => show_task(name)
     :fetch_marks(name, from_line) => fetch_marks(roster, student, name, from_line)
     :review(owner, number, from_line) => review(owner, number, from_line)
   }
@@ -240,8 +235,14 @@ fn random_tilt() -> Angle {
 
 // ## Tasks
 
+// A task is only ever shown as it is on disk.
+spec fn shows_saved_task(reply: Reply, name: TaskName) -> Bool {
+  any saved_task(asked) returned saved { asked == name and reply == :terms(name, saved) }
+}
+
 fn assign(name: TaskName, terms: Terms) -> Reply fails Refusal {
   claim if succeeds { result is :terms(_, task) and task.terms == terms }
+  claim if succeeds { shows_saved_task(result, name) }
 
   if database.state().task(name) is none { propose(name, Task { terms }) }
   task = saved_task(name)
@@ -250,8 +251,16 @@ fn assign(name: TaskName, terms: Terms) -> Reply fails Refusal {
 }
 
 fn close(name: TaskName) -> Reply fails Refusal {
+  claim if succeeds { shows_saved_task(result, name) }
+
   task = saved_task(name)
   if not task.is_closed { propose(name, Task { ..task, is_closed: true }) }
+  show_task(name)
+}
+
+fn show_task(name: TaskName) -> Reply fails Refusal {
+  claim if succeeds { shows_saved_task(result, name) }
+
   :terms(name, saved_task(name))
 }
 

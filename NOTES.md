@@ -1,13 +1,12 @@
 # Notes
 
 ## Open questions
-These are decisions on graded tasks that the course's owner may want to change.
-- **What if the disk won't take a CLOSE?** It gets `ERR not_saved`, and so does a START or a first
-  DRIVE on that task, so nobody begins an attempt meanwhile. The server keeps trying, as it does for
-  an ASSIGN. A crash before it succeeds forgets the request.
-- **Whose attempts can an instructor review?** Anyone's, including another instructor's, and those
-  of a student who has left the roster. Neither is on the sheet.
-- **Is a student's CLOSE of an unknown task `forbidden` or `no_task`?** It's `forbidden`.
+- **What if a cart would start too fast to stop before the end of the rail?** The ranges of
+  `position` and `speed` allow that, as in `position=1200 speed=3000`, but it would break rule 1, and
+  starting it slower or further in would break rule 9. So START and ASSIGN refuse just those pairs,
+  with `ERR syntax`, as they do any number that's out of range. At 3000 mm/s the cart needs 435 mm,
+  so `position=765 speed=3000` is taken and `position=766 speed=3000` isn't. The owner may prefer a
+  refusal with a word of its own, or narrower ranges.
 
 ## Rules that must always hold
 1. My cart never leaves the rail, whatever I send, and even if I send nothing.
@@ -23,6 +22,7 @@ These are decisions on graded tasks that the course's owner may want to change.
    closed, whatever I send and across restarts.
 8. My mark is the best balance time among my attempts. Once shown, it never falls, and its trace is
    never lost.
+9. My run begins at exactly the position and speed that STARTED gave, and my attempt at its task's.
 
 ## Other rules
 - A student has one run at a time. START with the same options as a run that hasn't had a command
@@ -31,6 +31,10 @@ These are decisions on graded tasks that the course's owner may want to change.
   gets BUSY until that one is stopped, which saves an empty practice run.
 - A command that was replaced by braking has still used up its sequence number. Number 0 is stale,
   so it doesn't start the clock, or an attempt.
+- A start may leave only just enough room to stop. Then even the first command can be replaced by
+  braking, in an intervention at 0 ms.
+- The cart starts at the very mm that was asked for, but readings are still rounded. So
+  `position=-602` reads -600.
 - Of several new commands in one tick, the last one drives. So an intervention can last 0 ms.
 - The guardian's time includes holding a stopped cart still, until a new command is applied.
 - A fall doesn't end the run, and a pole that swings through upright scores for the ticks that it's
@@ -45,6 +49,12 @@ These are decisions on graded tasks that the course's owner may want to change.
   not `ERR no_attempts`, and REVIEW gets `ERR no_run` until it's on disk.
 - An attempt begins when its first command reaches the rig. A DRIVE that's still in the delay when
   the task closes gets `ERR closed`, and one that the link drops gets no reply, as ever.
+- While an ASSIGN or a CLOSE waits for the disk, a START or a first DRIVE on that task gets
+  `ERR not_saved` too, so nobody begins an attempt meanwhile. The server keeps trying, and a crash
+  before it succeeds forgets the request.
+- An instructor can review anyone's attempts, including another instructor's, and those of a student
+  who has left the roster. Neither is on the sheet.
+- A student's CLOSE of an unknown task is `forbidden`, and not `no_task`.
 - An attempt that scores 0 is still named on the sheet, as in `used=1 best=0 run=7`.
 - A student can be logged in from 8 addresses, and a ninth logs out the first. They all share the
   student's run and pace.

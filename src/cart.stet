@@ -48,7 +48,35 @@ pub spec fn leaves_room(cart: Cart, push: Int) -> Bool {
   is_on_rail(position) and is_on_rail(resting_place(position, velocity))
 }
 
-pub fn new() -> Cart { Cart {} }
+// A speed of 1 mm/s, in units per tick.
+const velocity_per_mm_s = units_per_mm * tick_ms / 1000
+
+pub type LaunchPosition = Int where -1200 <= it <= 1200  // mm
+pub type LaunchSpeed = Int where -3000 <= it <= 3000     // mm/s
+
+// Where a cart begins, and how fast it's rolling then. The guardian couldn't save one that began
+// without room to stop, so there's no such launch.
+pub data Launch { position: LaunchPosition = 0, speed: LaunchSpeed = 0 }
+  where can_stop(position * units_per_mm, speed * velocity_per_mm_s)
+
+// Returns none if the cart would leave the rail even if it braked from the very start.
+pub fn launch(position: LaunchPosition, speed: LaunchSpeed) -> Launch? {
+  claim (result is not none) == is_on_rail(resting_place(position * 10_000, speed * 100))
+  claim if result is some(it) { it.position == position and it.speed == speed }
+
+  if not can_stop(position * units_per_mm, speed * velocity_per_mm_s) { return none }
+  Launch { position, speed }
+}
+
+pub spec fn is_at_launch(cart: Cart, from: Launch) -> Bool {
+  cart.position == from.position * 10_000 and cart.velocity == from.speed * 100
+}
+
+pub fn new(from: Launch = Launch {}) -> Cart {
+  claim is_at_launch(result, from)
+
+  Cart { position: from.position * units_per_mm, velocity: from.speed * velocity_per_mm_s }
+}
 
 // How far a cart goes while it brakes to a stop. Its speed falls by `max_push` each tick, so this
 // is the sum of an arithmetic series.
@@ -71,6 +99,18 @@ proof fn braking_distance_is_exact(position: Int, speed: Int) {
   }
 }
 
+// Whether a cart is on the rail, and would stay on it if it braked from now on.
+fn can_stop(position: Int, velocity: Int) -> Bool {
+  require -2 * rail_end <= position <= 2 * rail_end
+  require -max_speed - max_push <= velocity <= max_speed + max_push
+  claim result == (is_on_rail(position) and is_on_rail(resting_place(position, velocity)))
+
+  distance = braking_distance(velocity.abs())
+  proof braking_distance_is_exact(position, velocity.abs())
+  stop = if velocity > 0 { position + distance } else { position - distance }
+  position.abs() <= rail_end and stop.abs() <= rail_end
+}
+
 // Looks ahead, and returns the cart as it would be after a tick of this push. Returns none if it
 // could then no longer brake within the rail.
 pub fn Cart.after_push(self, push: Push) -> Cart? {
@@ -81,10 +121,7 @@ pub fn Cart.after_push(self, push: Push) -> Cart? {
 
   velocity = @velocity + push
   position = @position + velocity
-  distance = braking_distance(velocity.abs())
-  proof braking_distance_is_exact(position, velocity.abs())
-  stop = if velocity > 0 { position + distance } else { position - distance }
-  if position.abs() > rail_end or stop.abs() > rail_end { return none }
+  if not can_stop(position, velocity) { return none }
   Cart { position, velocity }
 }
 

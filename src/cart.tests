@@ -31,3 +31,25 @@ test "a cart at the very end may stay or leave, but not go on" {
   expect cart.after_push(0) == cart
   expect cart.after_push(-max_push) is not none
 }
+
+// Braking takes 100 mm/s off in each tick, before the cart moves.
+test "a launch needs just enough room to stop, and only in the way that it's rolling" {
+  side = each(1, -1)
+  (furthest, speed) = each((765, 3000), (1155, 1000), (1199, 101), (1200, 100))
+  expect launch(furthest * side, speed * side) is not none
+  if furthest < 1200 { expect launch((furthest + 1) * side, speed * side) is none }
+  expect launch(1200 * side, -speed * side) is not none
+}
+
+test "a launch is refused only if braking a tick at a time would leave the rail" (
+  position: LaunchPosition,
+  speed: LaunchSpeed,
+) {
+  var micrometers = position * 1000, left = speed
+  while left != 0 {
+    left -= left.clamp(-100, 100)
+    micrometers += left * 10
+  }
+
+  expect (launch(position, speed) is none) == (micrometers.abs() > 1_200_000)
+}

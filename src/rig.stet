@@ -1,7 +1,7 @@
 // A cart, its pole and its guardian. This is the only module that drives the motor.
 must only panic explicitly
 
-import ./cart { Cart, Push, leaves_room, slowed }
+import ./cart { Cart, Launch, Push, leaves_room, slowed }
 import ./pole { Angle, Knock, Pole }
 
 // A run's commands are numbered upward from 1. Gaps are fine, since datagrams get lost.
@@ -24,7 +24,10 @@ pub type Rig {
   // A sequence number that has once been old stays old.
   claim every method { @newest.sequence >= old @newest.sequence }
 
-pub fn new(tilt: Angle) -> Rig { Rig { cart: cart.new(), pole: pole.at_rest(tilt) } }
+// The cart is already rolling, so the pole feels nothing of its launch.
+pub fn new(tilt: Angle, launch: Launch = Launch {}) -> Rig {
+  Rig { cart: cart.new(launch), pole: pole.at_rest(tilt) }
+}
 
 // Decides who drives from the next tick on. Nothing moves until then.
 pub fn Rig.accept(edit self, command: Command) -> Verdict {

@@ -1,7 +1,7 @@
 // One try at balancing: a rig that follows the clock, and the trace of what it does.
 must only panic explicitly
 
-import ./cart
+import ./cart { Launch }
 import ./pole { Angle, Knock }
 import ./rig { Command, Rig, Verdict }
 import ./trace { Sample, Trace, run_ticks, ticks_per_knock, ticks_per_sample }
@@ -61,10 +61,14 @@ pub spec fn ticks_by(run: Run, now: MonotonicTime) -> Int {
 }
 
 // The pole gets one of `planned_knocks` every 5 seconds, for as long as they last.
-pub fn new(tilt: Angle, planned_knocks: [Knock] = []) -> Run {
+pub fn new(tilt: Angle, planned_knocks: [Knock] = [], launch: Launch = Launch {}) -> Run {
   claim result.planned_knocks == planned_knocks
 
-  Run { rig: rig.new(tilt), trace: trace.new(), planned_knocks }
+  // The cart is at its launch, which has cost no effort, and which the pole hasn't felt.
+  claim cart.is_at_launch(result.rig.cart, launch) and result.phase is :waiting
+  claim result.trace.effort == 0 and identical(result.rig.pole, pole.at_rest(tilt))
+
+  Run { rig: rig.new(tilt, launch), trace: trace.new(), planned_knocks }
 }
 
 // Whether a command has started the clock, even if the run ended before its first tick.

@@ -94,6 +94,32 @@ test "knocks don't touch the cart, and come under the guardian too" (push: cart.
   expect knocked.trace.knocks.size == 11
 }
 
+test "a launched cart waits for the first command, and then rolls without the pole feeling it" {
+  start = Clock.monotonic()
+  var rolling = new(40, launch: Launch { position: 200, speed: -500 }), still = new(40)
+  expect rolling.drive(0, 0, start) is :stale
+  expect rolling.drive(1, 0, start + 1h) is :applied and still.drive(1, 0, start + 1h) is :applied
+  expect rolling.rig.read().position == 200
+
+  rolling.catch_up(start + 1h + 1s)
+  still.catch_up(start + 1h + 1s)
+  expect rolling.rig.read().position == -300 and rolling.trace.effort == 0
+  expect rolling.rig.pole == still.rig.pole
+}
+
+test "a launch with no room to spare needs the guardian from its first command" {
+  start = Clock.monotonic()
+  side = each(1, -1)
+  var run = new(40, launch: Launch { position: 765 * side, speed: 3000 * side })
+  expect run.drive(1, 0, start) is :braking
+  run.catch_up(start + 1s)
+  expect run.rig.cart.position == cart.rail_end * side and run.rig.cart.velocity == 0
+  expect run.trace.balanced == 0 and run.trace.effort == 0
+
+  cause = Command { sequence: 1, push: 0 }
+  expect run.trace.interventions == [Intervention { start: 0, cause, length: 100, replaced: 1 }]
+}
+
 type Step { wait_ms: u8, sequence_change: Int where -2 <= it <= 5, push: cart.Push }
 
 test "the trace accounts for every verdict, and ignores stale commands" (steps: List<Step>) {

@@ -2,6 +2,7 @@
 import server/rules
 import server/saved_state
 import server/store
+import ./cart { Launch }
 import ./conditions { Conditions, KnockSize }
 import ./grading { Attempt, Mark, Score, Task, TaskName }
 import ./link { Link }
@@ -19,10 +20,13 @@ pub data Record {
   ending: Ending,
   trace: Trace,
   knock: KnockSize = 0,
+  launch: Launch = Launch {},
   attempt: Attempt? = none,  // This is none for a practice run.
 }
 
-pub fn Record.conditions(self) -> Conditions { Conditions { link: @link, knock: @knock } }
+pub fn Record.conditions(self) -> Conditions {
+  Conditions { link: @link, knock: @knock, launch: @launch }
+}
 
 pub type Archive {
   runs: store.Table<(Text, Int), Record> = store.Table(),

@@ -74,7 +74,11 @@ test "the store lets a task close, and refuses any other change to it" {
   expect is_allowed_after(before, archive => archive.tasks.put("lab1", Task { terms: lab1 }))
     == not task.is_closed
   expect not is_allowed_after(before, archive => archive.tasks.remove("lab1"))
-  other = each(Terms { ..lab1, attempts: 3 }, Terms { ..lab1, conditions: Conditions { knock: 1 } })
+  other = each(
+    Terms { ..lab1, attempts: 3 },
+    Terms { ..lab1, conditions: Conditions { knock: 1 } },
+    Terms { ..lab1, conditions: Conditions { launch: Launch { speed: 1 } } },
+  )
   expect not is_allowed_after(before, archive => archive.tasks.put("lab1", Task {
     ..task,
     terms: other,
@@ -90,6 +94,11 @@ test "the store refuses an attempt that's outside its terms, and keeps those tha
   expect not is_allowed_after(before, archive => archive.add("ann", 2, Record {
     ..attempt(2),
     knock: 1,
+  }))
+
+  expect not is_allowed_after(before, archive => archive.add("ann", 2, Record {
+    ..attempt(2),
+    launch: each(Launch { position: 1 }, Launch { speed: 1 }),
   }))
 
   expect not is_allowed_after(before, archive => archive.runs.put(("ann", 2), attempt(2)))

@@ -1,14 +1,24 @@
-// What makes a run harder: a bad network, and knocks to the pole.
+// What makes a run harder: a bad network, knocks to the pole, and how the cart begins.
+import ./cart { Launch }
 import ./link { Link }
 import ./pole { Knock }
 import ./trace { run_ticks, ticks_per_knock }
 
 pub type KnockSize = Int where 0 <= it <= pole.max_knock
 
-pub data Conditions { link: Link = Link {}, knock: KnockSize = 0 }
+pub data Conditions { link: Link = Link {}, knock: KnockSize = 0, launch: Launch = Launch {} }
 
 pub fn Conditions.describe(self) -> Text {
-  if @knock == 0 { @link.describe() } else { "{@link.describe()} knock={@knock}" }
+  "{@link.describe()}{unless_zero("knock", @knock)}{@describe_launch()}"
+}
+
+// This is empty for a cart that begins at rest in the middle, and otherwise starts with a space.
+pub fn Conditions.describe_launch(self) -> Text {
+  unless_zero("position", @launch.position) + unless_zero("speed", @launch.speed)
+}
+
+fn unless_zero(name: Str, value: Int) -> Text {
+  if value == 0 { "" } else { " {name}={value}" }
 }
 
 // A full run's knocks. Each direction is drawn by itself, so earlier ones say nothing about it.

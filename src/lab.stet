@@ -48,7 +48,7 @@ pub fn Lab.start(
     result is :started(started, _) and identical(@benches.at(student), Bench {
       number: started,
       setup,
-      run: run.new(tilt, knocks),
+      run: run.new(tilt, knocks, setup.conditions.launch),
     })
   }
 
@@ -62,7 +62,12 @@ pub fn Lab.start(
     number = bench.number + 1
   }
 
-  @benches.put(student, Bench { number, setup, run: run.new(tilt, knocks) })
+  @benches.put(student, Bench {
+    number,
+    setup,
+    run: run.new(tilt, knocks, setup.conditions.launch),
+  })
+
   :started(number, setup)
 }
 
@@ -213,10 +218,10 @@ pub fn Lab.finished_run(edit self, student: Str, now: MonotonicTime) -> (RunNumb
   edit bench = @benches.at_to_edit(student)
   bench.run.catch_up(now)
   :ended(ending) = bench.run.phase else panic("a run that needs saving has ended")
-  Conditions { link, knock } = bench.setup.conditions
+  Conditions { link, knock, launch } = bench.setup.conditions
   counts = bench.run.has_begun() and ending is :stopped | :time_up
   attempt = if counts { bench.setup.attempt } else { none }
-  (bench.number, Record { link, knock, ending, trace: bench.run.trace, attempt })
+  (bench.number, Record { link, knock, launch, ending, trace: bench.run.trace, attempt })
 }
 
 pub fn Lab.mark_saved(edit self, student: Str) {

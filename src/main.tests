@@ -1035,6 +1035,119 @@ test "a task from start to finish" {
   })
 }
 
+// ## Starting off center, or rolling
+
+// Sends the run one command, stops it after `length`, and returns its trace.
+fn Client.push_once(self, run: Int, push: Int, length: Duration) -> List<Text> {
+  expect @ask("DRIVE", "{run} 1 {push}").starts_with("READING")
+  wait(length)
+  _ = @ask("STOP", "{run}")
+  @trace(run)
+}
+
+// The position in each of a trace's samples, by its time.
+fn positions(lines: [Text]) -> Map<Int, Int> {
+  Map.of_pairs(lines.filter_map(line => {
+    ["sample", time, position, ..] = line.words().list()[..] else return none
+    (try time.to_int(), try position.to_int())
+  }))
+}
+
+test "runs and a task that start off center, or rolling" {
+  with_server(() => {
+    var ann = log_in("ann")
+
+    // Off center.
+    for options in ["position=-600", "speed=0 position=-600"] {
+      expect ann.ask("START", options) == "STARTED run=1 delay=0 loss=0 position=-600"
+    }
+
+    for options in ["position=600", "", "position=-600 speed=1"] {
+      expect ann.ask("START", options) == "BUSY run=1"
+    }
+
+    expect ann.ask("DRIVE", "1 1 0").contains(" command=applied t=0 position=-600 ")
+    wait(1s)
+    _ = ann.ask("STOP", "1")
+    still = ann.trace(1)
+    expect still[0].ends_with(" delay=0 loss=0 position=-600")
+    expect positions(still).values() == List.filled(20, -600)
+
+    // It only rolls from the first command, and that costs nothing.
+    expect ann.ask("START", "speed=500 position=200")
+      == "STARTED run=2 delay=0 loss=0 position=200 speed=500"
+    wait(2s)
+    expect ann.ask("DRIVE", "2 1 0").contains(" command=applied t=0 position=200 ")
+    wait(1100ms)
+    _ = ann.ask("STOP", "2")
+    rolling = ann.trace(2)
+    expect [50, 500, 1000].map(time => positions(rolling)[time]) == [225, 450, 700]
+    expect number(rolling[0], "effort") == 0
+
+    // A push adds to the speed.
+    expect ann.ask("START", "speed=-1000") == "STARTED run=3 delay=0 loss=0 speed=-1000"
+    turning = positions(ann.push_once(3, 2000, 1100ms))
+    expect [50, 500, 1000].map(time => turning[time]) == [-45, -245, 10]
+
+    // The ends of the ranges.
+    for wrong in ["position=1201", "speed=-3001", "position=1.5", "speed=5 speed=5"] {
+      expect ann.ask("START", wrong) == "ERR syntax"
+    }
+
+    for (run, options, shown) in [
+      (4, "position=1200", " position=1200"),
+      (5, "speed=-3000", " speed=-3000"),
+      (6, "position=0 speed=0", ""),
+    ] {
+      expect ann.ask("START", options) == "STARTED run={run} delay=0 loss=0{shown}"
+      expect ann.ask("STOP", "{run}") == "ENDED run={run} why=stopped"
+    }
+
+    // They're part of a task's terms.
+    prof = log_in("prof")
+    terms = "TERMS task=lab2 state=open attempts=1 delay=0 loss=0 knock=800 position=-900 speed=300"
+    expect prof.ask("ASSIGN", "lab2 speed=300 attempts=1 position=-900 knock=800") == terms
+    expect prof.ask("ASSIGN", "lab2 attempts=1 position=-900 knock=800") == "ERR taken"
+    for wrong in ["task=lab2 position=-900", "speed=0 task=lab2"] {
+      expect ann.ask("START", wrong) == "ERR syntax"
+    }
+
+    // An attempt begins on those terms, even after a restart.
+    send_sigterm()
+    start([])
+    ann = log_in("ann")
+    expect ann.ask("TASK", "lab2") == terms and ann.trace(2) == rolling
+    expect ann.ask("START", "task=lab2")
+      == "STARTED run=7 delay=0 loss=0 knock=800 position=-900 speed=300 task=lab2"
+    attempt = ann.push_once(7, 0, 1100ms)
+    expect positions(attempt)[1000] == -600
+    expect attempt[0].ends_with(" knock=800 position=-900 speed=300 task=lab2 attempt=1")
+    marks = ann.ask("MARKS", "lab2")
+    expect number(marks, "used") == 1 and number(marks, "run") == 7
+  })
+}
+
+test "a start that's too fast to stop on the rail is refused, and one that only just can isn't" {
+  side = each(1, -1)
+  with_server(() => {
+    (prof, ann) = (log_in("prof"), log_in("ann"))
+    for (position, speed) in [(1200, 3000), (766, 3000), (1200, 101)] {
+      options = "position={position * side} speed={speed * side}"
+      expect ann.ask("START", options) == "ERR syntax"
+      expect prof.ask("ASSIGN", "quiz attempts=1 {options}") == "ERR syntax"
+    }
+
+    expect ann.ask("TASK", "quiz") == "ERR no_task"
+    options = "position={765 * side} speed={3000 * side}"
+    expect prof.ask("ASSIGN", "quiz attempts=1 {options}")
+      == "TERMS task=quiz state=open attempts=1 delay=0 loss=0 knock=0 {options}"
+    expect ann.ask("START", options) == "STARTED run=1 delay=0 loss=0 {options}"
+    lines = ann.push_once(1, 0, 1s)
+    expect lines[1] == "intervention t=0 ms=1000 seq=1 push=0 replaced=1"
+    expect positions(lines).values().map(position => position * side).max() == 1200
+  })
+}
+
 // ## Stopping the server
 
 test "the server stops promptly when it's told to, and saves the runs in progress" {

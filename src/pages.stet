@@ -18,10 +18,13 @@ pub fn line_count(record: Record) -> Int {
 spec fn summary_text(record: Record) -> [u8] {
   (whole, spells) = (record.trace, record.trace.interventions)
   knock = if record.knock == 0 { "" } else { " knock={record.knock}" }
+  position = if record.launch.position == 0 { "" } else { " position={record.launch.position}" }
+  speed = if record.launch.speed == 0 { "" } else { " speed={record.launch.speed}" }
   attempt = if record.attempt is some(it) { " task={it.task} attempt={it.number}" } else { "" }
   "summary why={record.ending.name} ms={whole.elapsed * 10} balance_ms={whole.balanced * 10} "
     + "guardian_ms={spells.sum(spell => spell.length) * 10} effort={whole.effort / 100} "
-    + "interventions={spells.size} delay={record.link.delay_ms} loss={record.link.loss}{knock}{attempt}\n"
+    + "interventions={spells.size} delay={record.link.delay_ms} loss={record.link.loss}"
+    + "{knock}{position}{speed}{attempt}\n"
 }
 
 spec fn line_text(record: Record, index: Int) -> [u8] {

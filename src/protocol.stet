@@ -2,7 +2,7 @@
 must only panic explicitly
 
 import ./archive { Record, RunNumber }
-import ./cart { Push }
+import ./cart { LaunchPosition, LaunchSpeed, Push }
 import ./conditions { Conditions, KnockSize }
 import ./grading { AttemptCount, Mark, Setup, Task, TaskName, Terms }
 import ./link { DelayMs, Link, Percent }
@@ -74,6 +74,7 @@ pub fn parse(datagram: [u8]) -> Request? {
 
 fn parse_conditions(options: [Str]) -> Conditions? {
   var delay_ms: DelayMs? = none, loss: Percent? = none, knock: KnockSize? = none
+  var position: LaunchPosition? = none, speed: LaunchSpeed? = none
   for option in options {
     (name, value) = option.cut('=')
     number = try (try value).to_int()
@@ -81,11 +82,17 @@ fn parse_conditions(options: [Str]) -> Conditions? {
       "delay" if delay_ms is none => delay_ms = try DelayMs.of(number)
       "loss" if loss is none => loss = try Percent.of(number)
       "knock" if knock is none => knock = try KnockSize.of(number)
+      "position" if position is none => position = try LaunchPosition.of(number)
+      "speed" if speed is none => speed = try LaunchSpeed.of(number)
       else => return none
     }
   }
 
-  Conditions { link: Link { delay_ms: delay_ms else 0, loss: loss else 0 }, knock: knock else 0 }
+  Conditions {
+    link: Link { delay_ms: delay_ms else 0, loss: loss else 0 },
+    knock: knock else 0,
+    launch: try cart.launch(position else 0, speed else 0),
+  }
 }
 
 fn parse_terms(options: [Str]) -> Terms? {
@@ -187,7 +194,8 @@ pub fn format(reply: Reply) -> Text {
     :terms(name, Task { terms, is_closed }) => {
       state = if is_closed { "closed" } else { "open" }
       "TERMS task={name} state={state} attempts={terms.attempts} "
-        + "{terms.conditions.link.describe()} knock={terms.conditions.knock}\n"
+        + "{terms.conditions.link.describe()} knock={terms.conditions.knock}"
+        + "{terms.conditions.describe_launch()}\n"
     }
   }
 }

@@ -19,6 +19,10 @@ test "a number that's out of range is refused, and not clamped" {
     "START k loss=101",
     "START k knock=2001",
     "START k knock=-1",
+    "START k position=1201",
+    "START k position=-1201",
+    "START k speed=3001",
+    "START k speed=-3001",
     "TRACE k 1 -1",
     "TRACE k 1 0 0",
     "MARKS k a -1",
@@ -32,6 +36,13 @@ test "a run's options come in any order, but only once" {
     == :in_session("k", :start(Conditions { link: Link { delay_ms: 40, loss: 5 }, knock: 2000 }))
   expect parse("START k {each("loss=5 loss=5", "knock=0 knock=0", "loss", "loss=", "jitter=5")}")
     is none
+}
+
+test "a position and a speed go anywhere among the options, but only once" {
+  launch = cart.Launch { position: -1200, speed: 3000 }
+  expect parse("START k speed=3000 knock=5 position=-1200")
+    == :in_session("k", :start(Conditions { knock: 5, launch }))
+  expect parse("START k {each("position=0 position=0", "speed=0 speed=0", "speed=")}") is none
 }
 
 test "a task needs one number of attempts, and a name of up to 20 plain characters" {

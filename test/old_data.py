@@ -4,6 +4,7 @@
 Each of these has such a folder, and what the server of the time replied to some requests on it:
 - before-tasks/ is from before there were knocks or tasks.
 - before-starts/ is from before a cart could start off center or rolling, and has an attempt.
+  Its ASSIGN is also repeated with `position=0 speed=0`, which has to get the same reply.
 """
 import os
 import pathlib

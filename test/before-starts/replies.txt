@@ -57,6 +57,8 @@ sample 1000 -100 -255 -200 student
 SAVED none
 > prof ASSIGN lab1 attempts=2 delay=40 knock=800
 TERMS task=lab1 state=open attempts=2 delay=40 loss=0 knock=800
+> prof ASSIGN lab1 attempts=2 delay=40 knock=800 position=0 speed=0
+TERMS task=lab1 state=open attempts=2 delay=40 loss=0 knock=800
 > ann START task=lab1
 STARTED run=3 delay=40 loss=0 knock=800 task=lab1
 > ann STOP 3

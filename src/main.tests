@@ -4,6 +4,7 @@ import server/scenarios {
   checkpoint, kill, power_loss, send_sigterm, set_disk_fault, start, udp_connect_to, wait,
   write_bytes,
 }
+import ./cart
 
 with scenarios
 
@@ -1127,6 +1128,34 @@ test "runs and a task that start off center, or rolling" {
   })
 }
 
+test "any start is either refused, or is just where the cart begins and stays on the rail" (
+  position: cart.LaunchPosition,
+  speed: cart.LaunchSpeed,
+  push: cart.Push,
+) {
+  with_server(() => {
+    ann = log_in("ann")
+    reply = ann.ask("START", "position={position} speed={speed}")
+    if reply == "ERR syntax" {
+      // A real cart would need v²/2a to stop, and the simulated one needs no more.
+      expect position * speed.sign() * 20_000 + speed * speed > 1200 * 20_000
+      return
+    }
+
+    expect reply.starts_with("STARTED run=1 ")
+    expect (number(ann.ask("DRIVE", "1 0 0"), "position") - position).abs() <= 2
+    lines = ann.push_once(1, push, 1s)
+    seen = positions(lines)
+    expect seen.size == 20 and seen.all((_, at) => at.abs() <= 1200)
+
+    // In five ticks, the push adds 15 times 0.1 µm for each mm/s². Readings are to the nearest 5
+    // mm.
+    if lines.all(line => not line.starts_with("intervention ") or number(line, "t") >= 50) {
+      expect (seen[50] * 10_000 - (position * 10_000 + speed * 500 + push * 15)).abs() <= 25_000
+    }
+  })
+}
+
 test "a start that's too fast to stop on the rail is refused, and one that only just can isn't" {
   side = each(1, -1)
   with_server(() => {
@@ -1384,10 +1413,10 @@ test "students whose runs start and stop together each get their own trace" {
 
 type Person = ann | bob | prof
 
-// Each task has a delay of its own, so a summary shows whose terms a run was on.
-table Job | attempts: Int | delay: Int {
-  quiz    | 1             | 2
-  exam    | 2             | 4
+// Each task has a delay and a start of its own, so a summary shows whose terms a run was on.
+table Job | attempts: Int | delay: Int | position: Int | launch: Str {
+  quiz    | 1             | 2          | 0             | ""
+  exam    | 2             | 4          | -300          | " position=-300 speed=40"
 }
 
 type GradingStep =
@@ -1426,7 +1455,7 @@ fn Course.current(self, person: Person) -> GradedRun? {
 }
 
 fn Course.assign(edit self, person: Person, job: Job) {
-  reply = @ask(person, "ASSIGN", "{job.name} attempts={job.attempts} delay={job.delay}")
+  reply = @ask(person, "ASSIGN", "{job.name} attempts={job.attempts} delay={job.delay}{job.launch}")
   if person is not :prof {
     expect reply == "ERR forbidden"
     return
@@ -1464,7 +1493,8 @@ fn Course.start_run(edit self, person: Person, job: Job?) {
   if @current(person) is none { @runs[Int(person)].push(GradedRun { job }) }
   latest = @runs[Int(person)].size
   if @current(person) == (GradedRun { job }) {
-    expect reply == "STARTED run={latest} delay={job?.delay else 0} loss=0{option}"
+    expect reply
+      == "STARTED run={latest} delay={job?.delay else 0} loss=0{job?.launch else ""}{option}"
   } else {
     expect reply == "BUSY run={latest}"
   }
@@ -1478,6 +1508,10 @@ fn Course.drive(edit self, person: Person) {
     expect reply == "ERR closed"
   } else {
     expect reply.starts_with("READING run={latest} ")
+    if not run.has_begun {
+      expect number(reply, "position") == (run.job?.position else 0)
+    }
+
     @runs[Int(person)][latest - 1].has_begun = true
   }
 }
@@ -1535,7 +1569,8 @@ fn Course.check_attempts(self, person: Person, job: Job) -> Text {
     if not run.is_attempt_at(job) { continue }
     used += 1
     page = @ask(person, "TRACE", "{index + 1}")
-    expect page.lines()[1].ends_with(" delay={job.delay} loss=0 task={job.name} attempt={used}")
+    expect page.lines()[1]
+      .ends_with(" delay={job.delay} loss=0{job.launch} task={job.name} attempt={used}")
     expect @ask(:prof, "REVIEW", "{person.name} {index + 1}") == page
     if used == 1 or number(page, "balance_ms") > best {
       (best, best_run) = (number(page, "balance_ms"), index + 1)

@@ -167,6 +167,9 @@ fn set_up(student: Str, setup: Setup) -> Reply {
       and every knock in knocks { knock.abs() == given.conditions.knock }
   }
 
+  // The student is told of the very run that the lab set up.
+  claim any Lab.start returned given { identical(given, result) }
+
   first_number = database.state().next_number(student)
   tilt = random_tilt()
   knocks = setup.conditions.random_knocks()

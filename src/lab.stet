@@ -52,6 +52,15 @@ pub fn Lab.start(
     })
   }
 
+  // STARTED, even for a repeat, tells of a run that's waiting, and was set up just as it says.
+  claim if result is :started(started, shown) {
+    bench = @benches.at(student)
+    shown == setup
+      and bench.number == started
+      and bench.setup == setup
+      and bench.run.phase is :waiting
+  }
+
   var number = first_number
   if @benches.get(student) is some(bench) {
     if not bench.is_saved {

@@ -170,7 +170,18 @@ spec fn reading_text(feedback: Feedback) -> [u8] {
     + "interventions={feedback.interventions}\n"
 }
 
+// STARTED as README.md gives it.
+spec fn started_text(number: Int, setup: Setup) -> [u8] {
+  Conditions { link, knock: size, launch } = setup.conditions
+  knock = if size == 0 { "" } else { " knock={size}" }
+  position = if launch.position == 0 { "" } else { " position={launch.position}" }
+  speed = if launch.speed == 0 { "" } else { " speed={launch.speed}" }
+  task = if setup.attempt is some(it) { " task={it.task}" } else { "" }
+  "STARTED run={number} delay={link.delay_ms} loss={link.loss}{knock}{position}{speed}{task}\n"
+}
+
 pub fn format(reply: Reply) -> Text {
+  claim if reply is :started(number, setup) { result == started_text(number, setup) }
   claim if reply is :reading(feedback) { result == reading_text(feedback) }
   claim if reply is :page(number, record, from) { pages.is_page(result, number, record, from) }
   claim if reply is :sheet(task, marks, from) { sheet.is_page(result, task, marks, from) }

@@ -70,7 +70,11 @@ pub fn perform(roster: Roster, student: Str, action: Action) -> Reply? fails Ref
   claim before Lab.drive(_, _, _, _, now) { last Clock.monotonic returned time and time == now }
   claim before Lab.stop(_, _, _, now) { last Clock.monotonic returned time and time == now }
 
-  // A reading or a trace is passed on just as the lab or the archive gave it.
+  // STARTED, a reading or a trace is passed on just as the lab or the archive gave it.
+  claim if succeeds and result is some(reply) and reply is :started(_, _) {
+    any Lab.start returned given { identical(given, reply) }
+  }
+
   claim if succeeds and action is :drive(_, _) and result is some(reply) {
     any Lab.drive returned given { identical(given, reply) }
   }
@@ -166,9 +170,6 @@ fn set_up(student: Str, setup: Setup) -> Reply {
     knocks.size == (if given.conditions.knock == 0 { 0 } else { 11 })
       and every knock in knocks { knock.abs() == given.conditions.knock }
   }
-
-  // The student is told of the very run that the lab set up.
-  claim any Lab.start returned given { identical(given, result) }
 
   first_number = database.state().next_number(student)
   tilt = random_tilt()

@@ -24,7 +24,7 @@ examples/balance.py is a small controller that students can start from.
 
 **Use a new data folder for each class.** Data stays under its student's name when they leave the
 roster, so a later student with that name would get their traces, marks and used attempts. A folder
-from before there were tasks still opens, but the older program can't open it again afterward.
+from an older version of the server still opens, but that version can't open it again afterward.
 
 One core kept up with 500 students sending 50 commands a second, in 70 MB. It saturated at about
 45,000 commands a second, and beyond that datagrams are late or dropped.
@@ -78,6 +78,15 @@ affect the cart. Each tick updates the spin θ' first, and then the angle from t
 
 A run starts at its first command, goes on in real time in ticks of 10 ms, and lasts a minute.
 
+The cart begins at rest in the middle, unless the run has `position=P` or `speed=V`. It then waits
+P mm from the middle until the first command, and is rolling at V mm/s from that moment. Both are
+positive in the way that a positive push goes. That costs no effort, and the pole doesn't feel it.
+Readings and samples are still measured from the middle.
+
+**The cart has to begin with room to stop,** or even the guardian couldn't keep it on the rail. It
+needs 45 mm ahead of it at 1000 mm/s, 190 mm at 2000 and 435 mm at 3000. So any speed will do within
+765 mm of the middle, but `position=766 speed=3000` is refused.
+
 With `knock=K`, the pole's spin changes by K mrad/s just before the tick that begins at 5000 ms, and
 every 5000 ms after. Each knock goes one way or the other at random. The cart isn't touched.
 
@@ -96,7 +105,7 @@ are whole, and times are in ms. If no reply comes, any request can safely be sen
 | Request | Reply |
 |-|-|
 | `LOGIN token` | `WELCOME key`. The key works only from the address and port that asked for it. |
-| `START key [delay=MS] [loss=PERCENT] [knock=K]` | `STARTED run=1 delay=40 loss=10`, or `BUSY run=1` if that run has to end first |
+| `START key [delay=MS] [loss=PERCENT] [knock=K] [position=P] [speed=V]` | `STARTED run=1 delay=40 loss=10`, or `BUSY run=1` if that run has to end first |
 | `START key task=name` | `STARTED run=1 delay=40 loss=0 knock=800 task=lab1`, or `BUSY run=1` |
 | `DRIVE key run seq push` | `READING run=1 seq=7 command=applied t=120 position=-15 angle=35 interventions=0`, or `ENDED …` |
 | `STOP key run` | `ENDED run=1 why=stopped`. A run can also end by `time_up` or `shutdown`. |
@@ -104,7 +113,7 @@ are whole, and times are in ms. If no reply comes, any request can safely be sen
 | `TRACE key run [from]` | `PAGE run=1 from=0 next=30 lines=1203` and some lines, or `BUSY run=1` until the run ends |
 | `TASK key name` | `TERMS task=lab1 state=open attempts=2 delay=40 loss=0 knock=800` |
 | `MARKS key name [from]` | `SHEET task=lab1 from=0 next=3 lines=3` and some lines |
-| `ASSIGN key name attempts=N [delay=MS] [loss=PERCENT] [knock=K]` | `TERMS …`. For instructors. |
+| `ASSIGN key name attempts=N [delay=MS] [loss=PERCENT] [knock=K] [position=P] [speed=V]` | `TERMS …`. For instructors. |
 | `CLOSE key name` | `TERMS …`, with `state=closed`. For instructors. |
 | `REVIEW key student run [from]` | The same as that student's TRACE, if the run is an attempt. For instructors. |
 
@@ -115,7 +124,11 @@ guardian replaced it, or `stale` if its number wasn't the highest yet and it was
 
 `delay` (0 to 500) is added to each DRIVE's round trip, half each way. `loss` (0 to 100) is the
 chance that a DRIVE is dropped, and again that its reply is. Other requests aren't affected. `knock`
-is 0 to 2000. All three are 0 by default. Unless `knock` is 0, STARTED and the summary add it.
+is 0 to 2000, `position` is -1200 to 1200, and `speed` is -3000 to 3000. Options come in any order,
+and all five are 0 by default. STARTED and the summary add each of the last three that isn't 0, and
+TERMS does so for the last two:
+
+    STARTED run=7 delay=0 loss=0 knock=800 position=-900 speed=300 task=lab2
 
 To fetch a whole trace, ask again from `next` until that reaches `lines`. It has a summary, every
 intervention, every knock, and a sample for each 50 ms, which is `t position angle push driver`:
@@ -153,7 +166,7 @@ A refusal is `ERR` and one of these words:
 
 | Word | Meaning |
 |-|-|
-| `syntax` | The request isn't well formed, or a number is out of range. |
+| `syntax` | The request isn't well formed, a number is out of range, or `position` and `speed` leave too little room to stop. |
 | `bad_token` | The token isn't on the roster. |
 | `bad_key` | Log in again. The address has changed, or the server has restarted. |
 | `no_run` | You have no such run. For DRIVE and STOP, it isn't your latest. For REVIEW, it isn't a saved attempt. |
@@ -172,6 +185,10 @@ or that a request doesn't panic, so that's only tested.
 
 **The rig**
 - The cart is always on the rail, and can always stop on it.
+- A position and a speed that are each in range make a start exactly when the cart could stop from
+  there. A new run's cart has just that position and speed, with no effort spent and the pole at
+  rest, and it doesn't move until a command starts the clock. Reading the two from a request is only
+  tested.
 - A new command is replaced by braking exactly when one tick of it would leave too little room to
   stop. A held command is cut off by the same test.
 - A command whose sequence number isn't higher than all the run's earlier ones changes nothing. In
@@ -192,6 +209,8 @@ or that a request doesn't panic, so that's only tested.
   shutdown ends every student's run, and at the right time, is only tested.
 
 **What a student reads**
+- The text of a STARTED has the number and the options of the run that's waiting, even if the START
+  was a repeat.
 - The text of a READING has the command's own number and its real verdict, even if it's stale. It
   has the time, the count of interventions, and the position and angle to the nearest 5, as they
   stand when the command reaches the rig. Turning the angle into whole mrad is only tested.
@@ -248,13 +267,14 @@ or that a request doesn't panic, so that's only tested.
 
 The rest is only tested. That includes parsing, the text of the other replies, which way the pole
 starts leaning, and the limits on pace and logins. The scripts in test/ run the built server with
-the example scripts, a class of 300 that drives at once, a sheet of 500, and a data folder from
-before there were tasks.
+the example scripts, a class of 300 that drives at once, a sheet of 500, and data folders from
+two older versions.
 
 ## The code
 
 - **cart, pole, rig, trace** and **run** are the simulation, which never waits. A run's
-  **conditions** are its link and its knocks, and **grading** has the tasks, attempts and marks.
+  **conditions** are its link, its knocks and its **launch**, which is the cart's starting position
+  and speed. **grading** has the tasks, attempts and marks.
 - **protocol**, **pages** and **sheet** read and write the text.
 - **server** receives datagrams and checks the **roster** and **sessions**, and **actions** carries
   out each request, over a **link** if it's a motor command.

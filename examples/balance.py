@@ -1,8 +1,11 @@
 #!/usr/bin/env python3
 """A starting point for students: balances the pole for one run, and prints its trace.
 
-    balance.py HOST:PORT TOKEN SECONDS [delay=MS] [loss=PERCENT] [knock=K]
+    balance.py HOST:PORT TOKEN SECONDS [delay=MS] [loss=PERCENT] [knock=K] [position=P] [speed=V]
     balance.py HOST:PORT TOKEN SECONDS task=NAME
+
+The cart begins P mm from the middle (-1200 to 1200), rolling at V mm/s (-3000 to 3000). The two have
+to leave it room to stop on the rail.
 """
 import socket
 import sys

@@ -2,9 +2,13 @@
 """For instructors: sets and closes a task, reviews an attempt, and prints the sheet as CSV.
 
     instructor.py HOST:PORT TOKEN assign TASK attempts=N [delay=MS] [loss=PERCENT] [knock=K]
+        [position=P] [speed=V]
     instructor.py HOST:PORT TOKEN close TASK
     instructor.py HOST:PORT TOKEN review STUDENT RUN
     instructor.py HOST:PORT TOKEN sheet TASK
+
+The cart begins P mm from the middle (-1200 to 1200), rolling at V mm/s (-3000 to 3000). The two have
+to leave it room to stop on the rail.
 """
 import csv
 import socket

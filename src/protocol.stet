@@ -145,7 +145,7 @@ pub data Feedback {
 
 // Why a request wasn't carried out. The client is sent the case's name.
 pub type Refusal =
-  | syntax       // The request isn't well formed, or a number is out of range.
+  | syntax       // It isn't well formed, a number is out of range, or the cart couldn't stop.
   | bad_token    // The token isn't on the roster.
   | bad_key      // The key isn't one that this address was given.
   | slow_down    // There have been too many requests.

@@ -180,15 +180,18 @@ A refusal is `ERR` and one of these words:
 
 ## What's proved and what's tested
 
-Each of these is proved for any requests at any times. None of them promises that a reply is sent,
-or that a request doesn't panic, so that's only tested.
+These rules are proved for any requests at any times, apart from the parts that they call tested.
+Two gaps run through all of them:
+- They say what's true of an answer, and not that you get one. That a good request is carried out
+  and answered, and isn't refused or lost to a panic, is only tested.
+- They begin once a request has been read. Reading its words and numbers is only tested.
 
 **The rig**
 - The cart is always on the rail, and can always stop on it.
-- A position and a speed that are each in range make a start exactly when the cart could stop from
-  there. A new run's cart has just that position and speed, with no effort spent and the pole at
-  rest, and it doesn't move until a command starts the clock. Reading the two from a request is only
-  tested.
+- A position and a speed that are in range are allowed as a start exactly when the cart could stop
+  from there.
+- A new run's cart has just that position and speed, with no effort spent and the pole at rest.
+  Nothing moves until a command starts the clock.
 - A new command is replaced by braking exactly when one tick of it would leave too little room to
   stop. A held command is cut off by the same test.
 - A command whose sequence number isn't higher than all the run's earlier ones changes nothing. In
@@ -205,8 +208,9 @@ or that a request doesn't panic, so that's only tested.
 - A tick under the guardian adds nothing to the score or the effort, and any other tick scores if
   the pole is balanced. The score plus the lengths of the interventions is never more than the
   length of the run.
-- A run has a tick for every 10 ms from its first command until it ends, for up to a minute. That a
-  shutdown ends every student's run, and at the right time, is only tested.
+- A run's clock keeps real time from its first command until it ends, for up to a minute. That the
+  rig is simulated for every 10 ms of it, so that no knock or sample is skipped, is only tested. So
+  is that a shutdown ends every student's run, and at the right time.
 
 **What a student reads**
 - The text of a STARTED has the number and the options of the run that's waiting, even if the START
@@ -223,52 +227,46 @@ or that a request doesn't panic, so that's only tested.
 
 **Keeping students apart**
 - A request is only carried out for the student who owns its key, and only from the address that
-  the key was given to. Its reply goes only to its sender. Reading the request's words, finding
-  whose token it is, that no two students share a name, and that each key is new and can't be
-  guessed, aren't proved.
-- Starting, driving or stopping a run changes no other student's run. What the lab answers or
-  refuses for a student doesn't depend on anyone else's latest run. src/privacy.stet proves that of
-  the methods that it lists, so a new one has to be added there.
+  the key was given to. Its reply goes only to its sender. It isn't proved that a token is matched
+  to the right student, that no two students share a name, or that keys are new and can't be guessed.
+- Starting, driving or stopping a run changes no other student's run, and what it does to your own
+  doesn't depend on theirs.
 - A student's request only looks up their own saved runs and marks. An instructor's can also look up
   other people's attempts and marks, but never their practice runs. Only an instructor sets or
   closes a task. Reading the roles from the roster is only tested.
-- That the whole server, with its saver and its restarts, answers each student as if they were alone
-  is only tested, against a model. That leaves out how long a reply takes, and `not_saved`, since
-  all students share one disk.
+- It's only tested that the whole server, across saves and restarts, answers each student as if they
+  were alone. Others can still slow a reply or cause a `not_saved`, since everyone shares the server
+  and its disk.
 
 **Saved runs**
-- A finished run is passed to the store unchanged, under its own student and number. A START can't
-  replace a run that isn't marked as saved, and the saver only marks one that the store has
-  accepted.
-- No request is answered with ENDED until the run is marked as saved.
-- A saved run never changes. An attempt is never removed, and a practice run only when the student
-  has a run numbered 200 higher. This is also checked at run time, before every save.
-- These take the store's word for what it does. That a run is on disk before it's confirmed or
-  shown, and that it survives crashes and a bad disk, is only tested. So is giving each run a new
-  number, without which it would be taken for a repeat and dropped.
+
+Here and under the next heading, *saved* means that Stet's store has accepted it. It's only tested
+that it's then on disk, and survives restarts, crashes and a bad disk. It's also only tested that
+each run gets a new number, without which the run and its score would be dropped as a repeat.
+- A finished run is saved unchanged, under its own student and number.
+- Until a run is saved, no START replaces it, and no request is answered with ENDED for it.
+- A saved run never changes, and an attempt is never removed. A practice run only goes to make room
+  for a later run of the same student. That the newest 200 are kept is only tested.
 
 **Tasks and marks**
-- A saved task's terms never change, and it never reopens or goes. A task is only shown as the store
-  has it.
-- A START on a task only sets up a run if the task was open, on its terms, and if the student has
-  fewer saved attempts than it allows. That none slips in between the count and the setup is only
-  tested. But before every save, the store checks at run time that an attempt is the next one,
-  within the limit and on the task's terms.
-- The first command of such a run only reaches the rig if the task was found open after the command
-  had crossed the link. That no CLOSE comes between that look and the command is only tested.
+- A saved task's terms never change, and it never reopens or goes. That CLOSE closes it, and that
+  the text of TERMS gives its saved terms and state, is only tested.
+- A START on a task only sets up a run if the task was open and the student had an attempt left, and
+  the run is on the task's terms. That requests which arrive together can't win an extra attempt is
+  only tested, but the limit and the terms are checked again on every save.
+- An attempt's first command only reaches the rig if the task was found open after the command's
+  delay. That no CLOSE slips in just after that check is only tested.
 - A run is saved as an attempt exactly if it was set up as one, had a new command, and wasn't ended
   by a shutdown. Its balance time is then added to its student's scores for that task, and those
   change in no other way.
 - A mark is the best of those scores, with the earliest run on a tie, so it never falls. The text of
   a SHEET has the marks in order, and at least one if any are left. Who is on the sheet and in what
   order, and that a page fits in 1,200 bytes, is only tested.
-- These too take the store's word. Tasks, attempts and marks across restarts are tested against a
-  model, and against crashes and a bad disk.
 
-The rest is only tested. That includes parsing, the text of the other replies, which way the pole
-starts leaning, and the limits on pace and logins. The scripts in test/ run the built server with
-the example scripts, a class of 300 that drives at once, a sheet of 500, and data folders from
-two older versions.
+The rest is only tested. That includes the text of the other replies, which way the pole starts
+leaning, and the limits on pace and logins. Tests compare the whole server with a model, across
+restarts. The scripts in test/ run the built server with the example scripts, a class of 300 that
+drives at once, a sheet of 500, and data folders from two older versions.
 
 ## The code
 
@@ -280,4 +278,4 @@ two older versions.
   out each request, over a **link** if it's a motor command.
 - **lab** holds each student's latest run, and **pending** holds changes to tasks. **saving** moves
   finished runs and those changes to the **archive**. **privacy** is a proof about the lab, and
-  never runs.
+  never runs. It covers the methods that it lists, so a new one has to be added there.

@@ -60,3 +60,49 @@ Five slips were made in a copy, and `stet prove` still passed: keeping 20 runs i
 swapping `open` and `closed` in TERMS, a CLOSE that does nothing, a TRACE that refuses saved runs,
 and skipping the pole, knocks and samples while the guardian holds the cart. The tests failed on that
 copy. README.md now says that those parts are only tested.
+
+## 2027-01-07, a second review, of 490d17a
+
+No new bug. The code hasn't changed since the review above, so its bug and its six questions stand.
+This one looked where that one didn't, and didn't go over what's called proved.
+
+### For the owner to decide
+Each of these was seen. The first two follow from gaps that README.md or NOTES.md names.
+1. **Running short of memory loses finished attempts, and can keep a task from closing.** With 7,500
+   saved runs and `STET_MEMORY=112M`, 100 students each made a full attempt. Saves stopped at about
+   three quarters of the limit, so 57 students got no mark. CLOSE and LOGIN then panicked and got no
+   reply, and the task stayed open. README.md says to restart with more memory, but not that this
+   drops those 57 attempts, as it did. The log warned beforehand, and the exit code was 1. With 1,000
+   students driving in 48 MB, the shutdown itself panicked.
+2. **A sheet leaves out an attempt that's waiting for the disk, and doesn't say so.** ann began an
+   attempt, the task was closed, and then the disk's syncs began to fail. 90 seconds later, when
+   README.md calls the marks final, `instructor.py … sheet` printed `ann,0,0,0` and exited with 0.
+   Once the disk recovered, it printed `ann,1,800,1`.
+3. **`balance.py … 60 task=…`, as README.md gives it, can't get full marks on a task with delay.** It
+   stops the attempt early by half the delay. With `delay=40 loss=10`, a pole that never fell scored
+   59980, and with `delay=500` the attempt lasted 59750 ms. With no delay it scored 60000.
+
+### What was tried
+All on the built server, apart from the last.
+- Data written by builds of 4fa994c and d2ae68a, with over 200 runs, knocks, attempts and closed
+  tasks. It was upgraded in one step and in two, after a shutdown and after a kill, and read the
+  same. So did an upgrade that was killed at each of 14 points. Going back to an older build was
+  refused whenever it would have lost something.
+- Syncs that fail and then recover, and syncs of 3 and 12 seconds during a shutdown. Nothing that had
+  been confirmed was lost, and an attempt that was cut off at 57 seconds wasn't counted.
+- A shutdown with 5,000 attempts under way, which saved them all as practice in 2 seconds. SIGINT
+  also saves. SIGHUP, which closing the terminal can send, is a crash.
+- 244,000 short runs in a minute from 40 students. They left 8 MB of memory and 2 MB of disk in use,
+  and RUNS gave the same after a kill.
+- A full attempt with 6,090 interventions and 19-digit sequence numbers, which was saved and reviewed.
+- Delays from 1 to 500 ms, which were right to within 2 ms, and kept bursts of commands in order.
+- 2.9 million stray datagrams in 8 seconds, from up to 60,000 addresses. The server stayed under
+  11 MB, though a student lost 30% of her commands meanwhile. Also a sender with port 0, and one with
+  the server's own address.
+- Names that differ only in case, in how an accent is encoded or in their 255th byte, and names with
+  commas, quotes and `=`. Each had its own runs, and instructor.py listed and reviewed them rightly.
+- Hashed tokens, roles such as 3 and 257, a roster behind a link or in Latin-1, odd `--data` paths,
+  and a second server on the same port.
+- Four days of uptime on the simulated clock, with a run waiting throughout, and then a power cut.
+
+Not tried: a real power cut, and a change to the machine's clock.

@@ -20,7 +20,10 @@ The roster is an ordinary file with a line `NAME ROLE TOKEN` for each person, an
 startup. Role 1 is an instructor, and any other is a student. Runs are filed by name, so the server
 won't start if a name is on two lines. Give each person a random token. Nothing is encrypted, so
 whoever can read someone's datagrams can act as them.
-examples/balance.py is a small controller that students can start from.
+
+examples/balance.py is a small controller that students can start from. If its START gets BUSY, it
+names the run that's in the way and exits with 1. Add `--stop-old` to its options to have it stop
+that run instead, even if it's an attempt.
 
 **Use a new data folder for each class.** Data stays under its student's name when they leave the
 roster, so a later student with that name would get their traces, marks and used attempts. A folder

@@ -2,10 +2,14 @@
 """A starting point for students: balances the pole for one run, and prints its trace.
 
     balance.py HOST:PORT TOKEN SECONDS [delay=MS] [loss=PERCENT] [knock=K] [position=P] [speed=V]
-    balance.py HOST:PORT TOKEN SECONDS task=NAME
+        [--stop-old]
+    balance.py HOST:PORT TOKEN SECONDS task=NAME [--stop-old]
 
 The cart begins P mm from the middle (-1200 to 1200), rolling at V mm/s (-3000 to 3000). The two have
 to leave it room to stop on the rail.
+
+If you have another run that hasn't ended, it's left alone, unless you give --stop-old. An attempt
+that's stopped that way still counts.
 """
 import socket
 import sys
@@ -91,10 +95,13 @@ def main(address, token, seconds, *options):
     lab.connect((host, int(port)))
     key = ask(lab, f"LOGIN {token}", "WELCOME").split()[1]
 
-    # BUSY means that an earlier controller left its run going.
-    start = " ".join(["START", key, *options])
+    # BUSY names an earlier run, which another controller may still be driving.
+    start = " ".join(["START", key, *(option for option in options if option != "--stop-old")])
     while (reply := ask(lab, start, ("STARTED", "BUSY"))).startswith("BUSY"):
-        ask(lab, f"STOP {key} {fields(reply)['run']}", "ENDED")
+        old = fields(reply)["run"]
+        if "--stop-old" not in options:
+            sys.exit(f"Your run {old} hasn't ended, and was left alone. --stop-old would stop it.")
+        ask(lab, f"STOP {key} {old}", "ENDED")
 
     run = fields(reply)["run"]
     drive(lab, key, run, float(seconds))

@@ -796,6 +796,45 @@ test "a run is an attempt if a command starts its clock, and STOP or its time en
   })
 }
 
+test "a run on a task gives no reading until its attempt has begun" {
+  with_server(() => {
+    _ = log_in("prof").ask("ASSIGN", "lab1 attempts=2")
+    ann = log_in("ann")
+    _ = ann.ask("START", "task=lab1")
+    for _ in 0..2 { expect ann.ask("DRIVE", "1 0 0") == "ERR not_begun" }
+    wait(1s)
+    expect ann.ask("DRIVE", "1 1 0").starts_with("READING run=1 seq=1 command=applied t=0 ")
+    expect ann.ask("DRIVE", "1 0 0").starts_with("READING run=1 seq=0 command=stale ")
+    _ = ann.ask("STOP", "1")
+    expect number(ann.ask("MARKS", "lab1"), "used") == 1
+
+    _ = ann.ask("START")
+    expect ann.ask("DRIVE", "2 0 0").starts_with("READING run=2 seq=0 command=stale t=0 ")
+  })
+}
+
+test "a run that never began costs no attempt and shows no pole, and `closed` comes first" {
+  with_server(() => {
+    (prof, bob) = (log_in("prof"), log_in("bob"))
+    _ = prof.ask("ASSIGN", "lab1 attempts=2")
+    _ = bob.ask("START", "task=lab1")
+    expect bob.ask("DRIVE", "1 0 0") == "ERR not_begun"
+    wait(1s)
+    for (verb, rest) in [("STOP", "1"), ("DRIVE", "1 0 0")] {
+      expect bob.ask(verb, rest) == "ENDED run=1 why=stopped"
+    }
+
+    expect bob.ask("MARKS", "lab1").ends_with("mark bob used=0 best=0 run=0")
+    expect bob.trace(1) == [
+      "summary why=stopped ms=0 balance_ms=0 guardian_ms=0 effort=0 interventions=0 delay=0 loss=0",
+    ]
+
+    _ = bob.ask("START", "task=lab1")
+    _ = prof.ask("CLOSE", "lab1")
+    expect bob.ask("DRIVE", "2 0 0") == "ERR closed"
+  })
+}
+
 test "a task's refusals come ahead of BUSY, and two tasks with the same terms are kept apart" {
   with_server(() => {
     prof = log_in("prof")

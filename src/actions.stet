@@ -75,7 +75,7 @@ pub fn perform(roster: Roster, student: Str, action: Action) -> Reply? fails Ref
     any Lab.start returned given { identical(given, reply) }
   }
 
-  claim if succeeds and action is :drive(_, _) and result is some(reply) {
+  claim if succeeds and result is some(reply) and (action is :drive(_, _) or reply is :reading(_)) {
     any Lab.drive returned given { identical(given, reply) }
   }
 

@@ -130,6 +130,13 @@ pub fn Lab.drive(
 ) -> Reply fails Refusal {
   claim leaves_others_alone(old self, self, student)
 
+  // Nobody sees the pole of a run on a task for free. Once there's a reading, the attempt has
+  // begun.
+  claim if succeeds and result is :reading(_) {
+    bench = @benches.at(student)
+    bench.setup.attempt is none or bench.run.rig.newest.sequence > 0
+  }
+
   // A command is refused exactly if it isn't for the student's latest run.
   claim fails == (old @link(student, number) is none)
 

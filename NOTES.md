@@ -23,14 +23,16 @@
 8. My mark is the best balance time among my attempts. Once shown, it never falls, and its trace is
    never lost.
 9. My run begins at exactly the position and speed that STARTED gave, and my attempt at its task's.
+10. I learn nothing about my pole on a task until that run has begun as an attempt.
 
 ## Other rules
 - A student has one run at a time. START with the same options as a run that hasn't had a command
   yet returns that run, and such a run waits for as long as it takes.
 - A copy of a START that arrives after its run is over sets up another. A START with other options
   gets BUSY until that one is stopped, which saves an empty practice run.
-- A command that was replaced by braking has still used up its sequence number. Number 0 is stale,
-  so it doesn't start the clock, or an attempt.
+- A command that was replaced by braking has still used up its sequence number. Number 0 never
+  starts the clock.
+- A run on a task that was stopped before it began answers number 0 with ENDED, like any other DRIVE.
 - A start may leave only just enough room to stop. Then even the first command can be replaced by
   braking, in an intervention at 0 ms.
 - The cart starts at the very mm that was asked for, but readings are still rounded. So

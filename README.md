@@ -156,6 +156,10 @@ practice, so a repeated START, a shutdown or a crash costs no attempt. An attemp
 at CLOSE finishes and counts, and a run that's still waiting gets `ERR closed` for each DRIVE.
 Attempts are kept for good, and TRACE finds them even when RUNS no longer spans them.
 
+A run on a task gives no reading until its attempt has begun, so nobody can choose their pole's lean.
+While it waits, a DRIVE numbered 0 changes nothing and gets `ERR not_begun`, unless the task has
+closed.
+
 **Marks.** The sheet is paged like a trace. An instructor gets a line for each student on the
 roster, in byte order of name, and a student gets only their own. Instructors can try a task, but
 have no line.
@@ -180,6 +184,7 @@ A refusal is `ERR` and one of these words:
 | `taken` | A task has that name already, with other terms. |
 | `closed` | The task has been closed. |
 | `no_attempts` | You've had all the attempts that the task allows. |
+| `not_begun` | A DRIVE numbered 0 came before your attempt had begun. Number your first command 1. |
 
 ## What's proved and what's tested
 
@@ -259,6 +264,9 @@ each run gets a new number, without which the run and its score would be dropped
   only tested, but the limit and the terms are checked again on every save.
 - An attempt's first command only reaches the rig if the task was found open after the command's
   delay. That no CLOSE slips in just after that check is only tested.
+- A run on a task gives no READING until a new command has begun its attempt. Until then, number 0
+  is refused and changes nothing. That the trace of a run which never began shows nothing of the
+  pole, and that `closed` comes ahead of `not_begun`, is only tested.
 - A run is saved as an attempt exactly if it was set up as one, had a new command, and wasn't ended
   by a shutdown. Its balance time is then added to its student's scores for that task, and those
   change in no other way.

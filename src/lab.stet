@@ -137,8 +137,19 @@ pub fn Lab.drive(
     bench.setup.attempt is none or bench.run.rig.newest.sequence > 0
   }
 
-  // A command is refused exactly if it isn't for the student's latest run.
-  claim fails == (old @link(student, number) is none)
+  // A command is refused exactly if it isn't for the student's latest run, or would leave a run on
+  // a task still waiting. It then changes nothing.
+  claim if old @link(student, number) is none {
+    fails Refusal.no_run
+  } else if command.sequence == 0 and old @task_to_begin(student, number) is not none {
+    fails Refusal.not_begun
+  } else {
+    succeeds
+  }
+
+  claim if fails {
+    identical(@benches.get(student), (old @benches).get(student))
+  }
 
   // The rig is brought up to the present and offered the command, even a stale one, and the reply
   // says how it then stands.
@@ -157,6 +168,7 @@ pub fn Lab.drive(
       }
   }
 
+  if command.sequence == 0 and @task_to_begin(student, number) is not none { fail :not_begun }
   edit bench = @bench_to_edit(student, number)
   bench.run.catch_up(now)
   if bench.run.phase is :ended(ending) { return :ended(number, ending) }

@@ -775,7 +775,7 @@ test "a run is an attempt if a command starts its clock, and STOP or its time en
     _ = log_in("prof").ask("ASSIGN", "quiz attempts=2")
     ann = log_in("ann")
     expect ann.ask("START", "task=quiz") == "STARTED run=1 delay=0 loss=0 task=quiz"
-    expect field(ann.ask("DRIVE", "1 0 0"), "command") == "stale"
+    expect ann.ask("DRIVE", "1 0 0") == "ERR not_begun"
     _ = ann.ask("STOP", "1")
     expect ann.summary(1).ends_with(" delay=0 loss=0")
 
@@ -1463,6 +1463,7 @@ type GradingStep =
   | close(Person, Job)
   | start_run(Person, Job?)
   | drive(Person)
+  | peek(Person)
   | stop(Person)
   | whole_run(Person, Job)
   | close_and_drive(Job)
@@ -1539,19 +1540,21 @@ fn Course.start_run(edit self, person: Person, job: Job?) {
   }
 }
 
-fn Course.drive(edit self, person: Person) {
+fn Course.drive(edit self, person: Person, sequence: Int = 1) {
   run = @current(person) else return
   latest = @runs[Int(person)].size
-  reply = @ask(person, "DRIVE", "{latest} 1 0")
+  reply = @ask(person, "DRIVE", "{latest} {sequence} 0")
   if not run.has_begun and run.job is some(job) and @is_open.get(job) == false {
     expect reply == "ERR closed"
+  } else if not run.has_begun and run.job is not none and sequence == 0 {
+    expect reply == "ERR not_begun"
   } else {
     expect reply.starts_with("READING run={latest} ")
     if not run.has_begun {
       expect number(reply, "position") == (run.job?.position else 0)
     }
 
-    @runs[Int(person)][latest - 1].has_begun = true
+    if sequence > 0 { @runs[Int(person)][latest - 1].has_begun = true }
   }
 }
 
@@ -1568,6 +1571,7 @@ fn Course.perform(edit self, step: GradingStep) {
     :close(person, job) => @close(person, job)
     :start_run(person, job) => @start_run(person, job)
     :drive(person) => @drive(person)
+    :peek(person) => @drive(person, sequence: 0)
     :stop(person) => @stop(person)
     :whole_run(person, job) => {
       @start_run(person, job)

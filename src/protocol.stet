@@ -156,6 +156,7 @@ pub type Refusal =
   | taken        // A task has that name already, and other terms.
   | closed       // The task has been closed.
   | no_attempts  // The student has had all that the task allows.
+  | not_begun    // A command numbered 0 came before the attempt had begun.
 
 // A reading as README.md gives it.
 spec fn reading_text(feedback: Feedback) -> [u8] {

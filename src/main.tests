@@ -955,6 +955,32 @@ test "whatever fails, a mark that was shown stays, along with its trace and its 
   })
 }
 
+test "a sheet is refused while it would leave out an attempt that the disk hasn't taken" {
+  with_server(() => {
+    (prof, ann, bob) = (log_in("prof"), log_in("ann"), log_in("bob"))
+    for name in ["lab1", "lab2"] { _ = prof.ask("ASSIGN", "{name} attempts=2") }
+    _ = ann.begin("lab1")
+    _ = bob.ask("START")
+    _ = bob.ask("DRIVE", "1 1 0")
+    blank = ["ann", "bob", "cy"].map(name => "mark {name} used=0 best=0 run=0")
+    expect prof.all_lines("MARKS", "lab1") == blank
+
+    set_disk_fault(:full)
+    for client in [ann, bob] { expect client.ask("STOP", "1") == "ERR not_saved" }
+    for (client, rest) in [(ann, "lab1"), (prof, "lab1"), (prof, "lab1 1")] {
+      expect client.ask("MARKS", rest) == "ERR not_saved"
+    }
+
+    expect bob.all_lines("MARKS", "lab1") == [blank[1]]
+    expect prof.all_lines("MARKS", "lab2") == blank
+
+    set_disk_fault(:ok)
+    wait(10s)
+    line = prof.all_lines("MARKS", "lab1")[0]
+    expect line.starts_with("mark ann used=1 ") and line.ends_with(" run=1")
+  })
+}
+
 test "an instructor reviews saved attempts, and can't reach any other run" {
   with_server(() => {
     (prof, ann) = (log_in("prof"), log_in("ann"))

@@ -60,9 +60,13 @@ def fresh_server():
         roster = pathlib.Path(folder, "roster")
         roster.write_text("".join(f"{name} {role} {token(name)}\n" for name, role in roles.items()))
         command = [os.environ["PROGRAM"], "--listen", f"127.0.0.1:{port}", "--roster", "roster"]
-        with subprocess.Popen(command, cwd=folder, stdout=subprocess.PIPE) as server:
+
+        # SIGXFSZ stays ignored, as Python has it, so that a limit on file size only fails a write.
+        with subprocess.Popen(
+            command, cwd=folder, stdout=subprocess.PIPE, stderr=subprocess.PIPE, restore_signals=False
+        ) as server:
             try:
-                assert server.stdout.readline(), "the server didn't start"
+                assert server.stdout.readline(), server.stderr.read()
                 assert Client("prof").ask("ASSIGN", "lab1 attempts=2").startswith("TERMS")
                 yield server
             finally:

@@ -1693,3 +1693,110 @@ test "attempts and marks are as README.md says, whatever is sent" (
     }
   })
 }
+
+// ## Whole sheets
+
+type Progress = waiting | stopped_waiting | under_way | stopped | out_of_time
+type DiskState = healthy | full | failing | stalled
+
+data LatestRun { job: Job?, progress: Progress }
+
+// Brings each person's first run as far as it says. The disk is as given before any of them ends,
+// and a run whose time is up has only just got there, in silence.
+fn set_scene(clients: [Client], runs: [LatestRun], disk: DiskState) {
+  for i, run in runs {
+    _ = clients[i].ask("START", if run.job is some(job) { "task={job.name}" } else { "" })
+    if run.progress is :out_of_time { _ = clients[i].ask("DRIVE", "1 1 0") }
+  }
+
+  time_up = Clock.monotonic() + 1m
+  wait(55s)
+  for i, run in runs {
+    if run.progress is :under_way | :stopped { _ = clients[i].ask("DRIVE", "1 1 0") }
+  }
+
+  set_disk_fault(match disk {
+    :healthy => :ok
+    :full => :full
+    :failing => :error
+    :stalled => :slow(20s)
+  })
+
+  for i, run in runs {
+    if run.progress is :stopped_waiting | :stopped { _ = clients[i].ask("STOP", "1") }
+  }
+
+  wait(time_up - Clock.monotonic())
+}
+
+test "a sheet counts every attempt that has ended, and only an unsaved one of its own holds it up" (
+  runs: [LatestRun; 3],
+  disk: DiskState,
+) {
+  with_server(() => {
+    clients = log_everyone_in()
+    for job in Job.all {
+      _ = clients[Int(Person.prof)].ask("ASSIGN", "{job.name} attempts=1")
+    }
+
+    wait(500ms)  // so that the minute ends between two of the saver's looks
+    set_scene(clients, runs, disk)
+
+    for asker in Person.all {
+      names: List<Text> = if asker is :prof { ["ann", "bob", "cy"] } else { [asker.name] }
+      for job in Job.all {
+        used = names.map(name => {
+          run = runs[Int(Person.from_name(name) else return 0)]
+          if run.job == job and run.progress is :stopped | :out_of_time { 1 } else { 0 }
+        })
+
+        for from in [0, names.size] {
+          reply = clients[Int(asker)].ask("MARKS", "{job.name} {from}")
+          if disk is not :healthy and used.has(1) {
+            expect reply == "ERR not_saved"
+          } else {
+            expect reply.starts_with("SHEET ")
+            expect reply.lines()[1..].map(line => number(line, "used")) == used[from..]
+          }
+        }
+      }
+    }
+  })
+}
+
+// A sync takes a while, so at every moment some attempt is waiting for one.
+test "a sheet comes while a class keeps ending attempts, and has those that had ended" {
+  names = List.filled_by(20, i => "s{i.zero_pad(2)}")
+  roster = names.map(name => "{name} 0 {token_of(name)}\n").join("") + "prof 1 {token_of("prof")}\n"
+  with_server(() => {
+    expect start_with_roster(roster) is none
+    prof = log_in("prof")
+    _ = prof.ask("ASSIGN", "quiz attempts=10")
+    clients = names.map(name => log_in(name))
+    set_disk_fault(:slow(200ms))
+    since = Clock.monotonic()
+    (stop_times, sheets) = tasks.all(
+      () => tasks.map_index(clients.size, i => {
+        wait(20ms * i)
+        List.filled_by(10, _ => {
+          run = clients[i].begin("quiz")
+          sent = Clock.monotonic()
+          expect clients[i].ask("STOP", "{run}") == "ENDED run={run} why=stopped"
+          sent
+        })
+      }),
+      () => List.filled_by(5, _ => {
+        wait(110ms)
+        (Clock.monotonic(), prof.ask("MARKS", "quiz"))
+      }),
+    )
+
+    expect stop_times.all(times => times[9] - since > 2s)
+    for (asked, sheet) in sheets {
+      expect sheet.starts_with("SHEET task=quiz from=0 next=20 ")
+      for i, line in sheet.lines()[1..] {
+        expect number(line, "used") >= stop_times[i].count(sent => sent < asked)
+      }
+    }
+  })
+}

@@ -24,6 +24,8 @@
    never lost.
 9. My run begins at exactly the position and speed that STARTED gave, and my attempt at its task's.
 10. I learn nothing about my pole on a task until that run has begun as an attempt.
+11. A sheet counts every attempt that its students had ended at that task when I asked for it, or
+    it's refused.
 
 ## Other rules
 - A student has one run at a time. START with the same options as a run that hasn't had a command
@@ -47,6 +49,8 @@
 - A shutdown ends and saves the runs in progress. A crash loses any run that isn't on disk yet, and
   its number is used again.
 - While a student's finished run can't be saved, they can't start another.
+- MARKS waits up to a second for the attempts that had ended, as STOP does for its run, and then gets
+  `ERR not_saved`. Each page is a request of its own, so a later page can count later attempts.
 - An attempt only counts once it has ended. So while the last one is under way, START gets BUSY and
   not `ERR no_attempts`, and REVIEW gets `ERR no_run` until it's on disk.
 - An attempt begins when its first command reaches the rig. A DRIVE that's still in the delay when

@@ -61,7 +61,8 @@ counts, so the marks are final a little over a minute after the close.
     student,used,best_ms,run
     ann,1,41200,2
 
-The last column is the run that earned the mark. To read its trace:
+If the disk can't take a finished attempt, it prints no sheet and exits with 1. The last column is
+the run that earned the mark. To read its trace:
 
     $ examples/instructor.py 127.0.0.1:7000 $prof review ann 2
 
@@ -169,6 +170,10 @@ have no line.
 `best` is the highest balance time among the student's saved attempts, and `run` is the earliest one
 to get it. With no attempts, all three numbers are 0.
 
+A sheet counts every attempt that its students had ended at that task when it was asked for, even
+one whose time ran out in silence. While one of those can't be saved, every page of the sheet gets
+`ERR not_saved`. No other run holds it up.
+
 A refusal is `ERR` and one of these words:
 
 | Word | Meaning |
@@ -178,7 +183,7 @@ A refusal is `ERR` and one of these words:
 | `bad_key` | Log in again. The address has changed, or the server has restarted. |
 | `no_run` | You have no such run. For DRIVE and STOP, it isn't your latest. For REVIEW, it isn't a saved attempt. |
 | `slow_down` | You've sent over 200 requests a second, or too many wrong tokens. |
-| `not_saved` | The disk hasn't yet taken your finished run, or an ASSIGN or CLOSE of this task. Try again. |
+| `not_saved` | The disk hasn't yet taken your finished run, an attempt that belongs on this sheet, or an ASSIGN or CLOSE of this task. Try again. |
 | `forbidden` | Only an instructor may ask that. |
 | `no_task` | No task has that name. |
 | `taken` | A task has that name already, with other terms. |
@@ -273,6 +278,9 @@ each run gets a new number, without which the run and its score would be dropped
 - A mark is the best of those scores, with the earliest run on a tie, so it never falls. The text of
   a SHEET has the marks in order, and at least one if any are left. Who is on the sheet and in what
   order, and that a page fits in 1,200 bytes, is only tested.
+- A sheet is only read from the archive once every attempt that its students had ended at that task
+  is saved, including one whose time ran out in silence. No other run is among those that it waits
+  for. That the sheet does then come is only tested.
 
 The rest is only tested. That includes the text of the other replies, which way the pole starts
 leaning, and the limits on pace and logins. Tests compare the whole server with a model, across

@@ -1,9 +1,10 @@
 // Carries out the requests of someone who has logged in. An instructor can do all that a student
 // can, so `student` may name one.
 import shared_state
+import server/saved_state
 import ./archive { Archive, RunNumber, database }
 import ./conditions { Conditions }
-import ./grading { Setup, Task, TaskName, Terms }
+import ./grading { Mark, Setup, Task, TaskName, Terms }
 import ./lab { Benches, Lab }
 import ./link { Link }
 import ./pending { Changes, Pending }
@@ -47,6 +48,10 @@ pub fn perform(roster: Roster, student: Str, action: Action) -> Reply? fails Ref
 
   // A student only sees their own mark, and an instructor sees every student's.
   claim before Archive.scores_of(_, _, who) { who == student or roster.is_instructor(student) }
+  claim before Lab.unsaved_attempts(_, _, names, _) {
+    roster.is_instructor(student) or (names.size == 1 and names[0] == student)
+  }
+
   claim if succeeds and result is some(:sheet(task, marks, from)) {
     action == :fetch_marks(task, from)
       and any Archive.marks(_, asked, names) returned found {
@@ -59,6 +64,9 @@ pub fn perform(roster: Roster, student: Str, action: Action) -> Reply? fails Ref
           }
       }
   }
+
+  // No sheet is made until the attempts that its students had ended are saved.
+  claim before Archive.marks(_, task, names) { saving.wait_for_attempts(task, names) returned true }
 
   // Only an instructor is shown someone else's run, and never a practice run.
   claim before Archive.attempt { roster.is_instructor(student) }
@@ -286,15 +294,21 @@ fn saved_task(name: TaskName) -> Task fails Refusal {
 // Only what's on disk is shown, so a mark that has been seen can't be lost.
 fn fetch_marks(roster: Roster, student: Str, name: TaskName, from_line: Size) -> Reply
     fails Refusal {
+  if roster.is_instructor(student) {
+    :sheet(name, saved_marks(name, roster.students), from_line)
+  } else {
+    :sheet(name, saved_marks(name, [student]), from_line)
+  }
+}
+
+fn saved_marks(name: TaskName, students: [Text]) -> List<Mark> fails Refusal {
+  // The archive is read after the wait, so an attempt that had ended isn't missed.
+  claim before saved_state.Database.state { saving.wait_for_attempts(name, students) returned true }
+
+  if not saving.wait_for_attempts(name, students) { fail :not_saved }
   saved = database.state()
   if saved.task(name) is none { fail :no_task }
-  marks = if roster.is_instructor(student) {
-    saved.marks(name, roster.students)
-  } else {
-    saved.marks(name, [student])
-  }
-
-  :sheet(name, marks, from_line)
+  saved.marks(name, students)
 }
 
 fn review(owner: Str, number: RunNumber, from_line: Size) -> Reply fails Refusal {

@@ -5,7 +5,7 @@ import shared_state { SharedState, Table, Visitor }
 import ./archive { Record, RunNumber }
 import ./cart
 import ./conditions { Conditions }
-import ./grading { Setup, TaskName }
+import ./grading { Attempt, Setup, TaskName }
 import ./link { Link }
 import ./pole { Angle, Knock }
 import ./protocol { Feedback, Refusal, Reply }
@@ -211,6 +211,11 @@ fn Lab.bench_to_edit(edit self, student: Str, number: RunNumber) -> edit Bench f
 
 fn Bench.needs_saving(self, now: MonotonicTime) -> Bool { @run.has_ended_by(now) and not @is_saved }
 
+// What the run counts as, once it's over. This is none for practice.
+fn Bench.attempt(self) -> Attempt? {
+  if @run.has_begun() and @run.phase is not :ended(:shutdown) { @setup.attempt } else { none }
+}
+
 pub fn Lab.needs_saving(self, student: Str, now: MonotonicTime) -> Bool {
   claim if @benches.get(student) is some(bench) and bench.run.phase is :ended(_) {
     result == not bench.is_saved
@@ -221,6 +226,57 @@ pub fn Lab.needs_saving(self, student: Str, now: MonotonicTime) -> Bool {
 
 pub fn Lab.students_to_save(self, now: MonotonicTime) -> List<Text> {
   @benches.keys_where((_, bench) => bench.needs_saving(now))
+}
+
+// Whether this is an attempt at the task that has ended, even if its minute ran out in silence.
+spec fn is_ended_attempt(bench: Bench, task: TaskName, now: MonotonicTime) -> Bool {
+  bench.setup.attempt?.task == task and match bench.run.phase {
+    :waiting | :ended(:shutdown) => false
+    :running(_) => run.ticks_by(bench.run, now) == 6000
+    :ended(_) => bench.run.rig.newest.sequence > 0
+  }
+}
+
+// The runs that a sheet of these students would be missing.
+pub fn Lab.unsaved_attempts(
+  self,
+  task: TaskName,
+  students: [Text],
+  now: MonotonicTime,
+) -> List<(Text, RunNumber)> {
+  // None is left out.
+  claim every student in students {
+    if @benches.get(student) is some(bench) and is_ended_attempt(bench, task, now) {
+      bench.is_saved or result.has((student, bench.number))
+    }
+  }
+
+  // Nothing else holds the sheet up.
+  claim every (student, number) in result {
+    students.has(student)
+      and @benches.get(student) is some(bench)
+      and bench.number == number
+      and is_ended_attempt(bench, task, now)
+  }
+
+  students.filter_map(student => {
+    bench = try @benches.get(student)
+    if not bench.needs_saving(now) or bench.attempt()?.task != task { return none }
+    (student, bench.number)
+  })
+}
+
+// A run that has left its bench was saved first.
+pub fn Lab.has_saved(self, runs: [(Text, RunNumber)]) -> Bool {
+  claim result == every (student, number) in runs {
+    if @benches.get(student) is some(bench) and bench.number == number { bench.is_saved }
+  }
+
+  not runs.any(
+    ((student, number)) => @benches.get(student) is some(bench)
+      and bench.number == number
+      and not bench.is_saved
+  )
 }
 
 // This is for a student whose run needs saving. That run keeps the bench until `mark_saved`.
@@ -247,8 +303,7 @@ pub fn Lab.finished_run(edit self, student: Str, now: MonotonicTime) -> (RunNumb
   bench.run.catch_up(now)
   :ended(ending) = bench.run.phase else panic("a run that needs saving has ended")
   Conditions { link, knock, launch } = bench.setup.conditions
-  counts = bench.run.has_begun() and ending is :stopped | :time_up
-  attempt = if counts { bench.setup.attempt } else { none }
+  attempt = bench.attempt()
   (bench.number, Record { link, knock, launch, ending, trace: bench.run.trace, attempt })
 }
 

@@ -10,6 +10,8 @@ pub type Question =
   | drive(RunNumber, Command)
   | stop(RunNumber)
   | needs_saving
+  | unsaved_attempts(TaskName)
+  | has_saved(RunNumber)
 
 type Outcome =
   | replied(Reply)
@@ -17,6 +19,8 @@ type Outcome =
   | link(Link?)
   | task(TaskName?)
   | needs_saving(Bool)
+  | runs(List<(Text, RunNumber)>)
+  | has_saved(Bool)
 
 fn Lab.outcome(edit self, student: Str, question: Question, now: MonotonicTime) -> Outcome
     fails nothing {
@@ -29,6 +33,8 @@ fn Lab.outcome(edit self, student: Str, question: Question, now: MonotonicTime) 
       :replied(@drive(student, number, command, now) catch reason { return :refused(reason) })
     :stop(number) => :replied(@stop(student, number, now) catch reason { return :refused(reason) })
     :needs_saving => :needs_saving(@needs_saving(student, now))
+    :unsaved_attempts(task) => :runs(@unsaved_attempts(task, [student], now))
+    :has_saved(number) => :has_saved(@has_saved([(student, number)]))
   }
 }
 

@@ -6,7 +6,7 @@
 import serving
 import shared_state
 import tasks
-import ./archive
+import ./archive { RunNumber }
 import ./grading { TaskName }
 import ./lab { Benches, Lab }
 import ./pending { Pending }
@@ -14,6 +14,7 @@ import ./pending { Pending }
 const max_wait = 1s
 const work_added = tasks.Notify.new()
 const run_saved = tasks.Notify.new()
+const any_run_saved = tasks.Notify.new()
 const task_saved = tasks.Notify.new()
 
 type Unsaved = run(student: Text) | task(TaskName)
@@ -36,6 +37,28 @@ pub fn wait_for_task(name: TaskName) -> Bool {
   task_saved.derive_from_text(name).wait_until(max_wait, () => not is_pending(name))
 }
 
+// The same, for the attempts at a task that these students have ended by now. It doesn't wait for
+// later ones too, since a busy class may always have one that isn't saved.
+pub fn wait_for_attempts(task: TaskName, students: [Text]) -> Bool {
+  claim before Lab.unsaved_attempts(_, _, _, now) {
+    last Clock.monotonic returned time and time == now
+  }
+
+  claim if result {
+    any Lab.unsaved_attempts(_, asked, names, _) returned ended {
+      asked == task
+        and names == students
+        and last Lab.has_saved(_, runs) returned true
+        and runs == ended
+    }
+  }
+
+  ended = shared_state.read(Benches, all => all.unsaved_attempts(task, students, Clock.monotonic()))
+  if are_saved(ended) { return true }
+  work_added.wake_all()
+  any_run_saved.wait_until(max_wait, () => are_saved(ended))
+}
+
 // Runs until it's canceled. It looks every second, since a run can end while its student is silent.
 pub fn keep_saving() {
   while not tasks.is_canceled() {
@@ -52,6 +75,10 @@ pub fn end_and_save_all() -> Bool {
 
 fn needs_saving(student: Str) -> Bool {
   shared_state.read(Benches, all => all.needs_saving(student, Clock.monotonic()))
+}
+
+fn are_saved(runs: [(Text, RunNumber)]) -> Bool {
+  shared_state.read(Benches, all => all.has_saved(runs))
 }
 
 fn is_pending(name: TaskName) -> Bool { shared_state.read(Pending, all => all.has(name)) }
@@ -100,6 +127,7 @@ fn save_run(student: Str) {
   shared_state.change(Benches, (all, tx) => {
     all.mark_saved(student)
     tx.wake_all(run_saved.derive_from_text(student))
+    tx.wake_all(any_run_saved)
   })
 }
 

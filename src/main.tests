@@ -1288,6 +1288,46 @@ test "a shutdown that can't save a run says so in its exit code" {
   })
 }
 
+test "after a restart, STOP and DRIVE tell how my latest run ended, until I set up another" {
+  with_server(() => {
+    var bob = log_in("bob"), ann = log_in("ann")
+    for client in [bob, ann] {
+      _ = client.ask("START")
+      _ = client.ask("DRIVE", "1 1 0")
+    }
+
+    _ = bob.ask("STOP", "1")
+    send_sigterm()
+    start([])
+    (bob, ann) = (log_in("bob"), log_in("ann"))
+    for (verb, rest) in [("STOP", "1"), ("DRIVE", "1 2 0")] {
+      expect bob.ask(verb, rest) == "ENDED run=1 why=stopped"
+      expect ann.ask(verb, rest) == "ENDED run=1 why=shutdown"
+    }
+
+    expect bob.ask("STOP", "2") == "ERR no_run" and log_in("prof").ask("STOP", "1") == "ERR no_run"
+    expect bob.ask("START") == "STARTED run=2 delay=0 loss=0"
+    expect bob.ask("STOP", "1") == "ERR no_run"
+  })
+}
+
+test "after a crash, my latest run is the last one that was saved" {
+  with_server(() => {
+    var bob = log_in("bob")
+    for run in 1..=3 {
+      _ = bob.ask("START")
+      _ = bob.ask("DRIVE", "{run} 1 0")
+      if run < 3 { _ = bob.ask("STOP", "{run}") }
+    }
+
+    kill()
+    start([])
+    bob = log_in("bob")
+    expect bob.ask("STOP", "2") == "ENDED run=2 why=stopped"
+    for run in [1, 3] { expect bob.ask("STOP", "{run}") == "ERR no_run" }
+  })
+}
+
 // ## Keeping students apart
 
 // Each student asks for a delay and a push of their own, so a trace shows whose it is.

@@ -515,8 +515,13 @@ test "whatever fails, a run that was confirmed or shown stays as it was" {
     wait(10s)
     power_loss()
     start([])
-    later = Client { socket: "later", key: log_in_from("later", "ann") }.ask("TRACE", "1")
-    if stopped.starts_with("ENDED") { expect later.starts_with("PAGE") }
+    again = Client { socket: "later", key: log_in_from("later", "ann") }
+    later = again.ask("TRACE", "1")
+    if stopped.starts_with("ENDED") {
+      expect later.starts_with("PAGE")
+      expect again.ask("STOP", "1") == stopped and again.ask("DRIVE", "1 2 0") == stopped
+    }
+
     if shown.starts_with("PAGE") { expect later == shown }
   })
 }
@@ -1354,8 +1359,8 @@ type Steps = List<Step> where it.size <= 24
 data ModelRun { highest_sequence: Int = 0, why: Text? = none, shown: Text? = none }
 
 // One student's runs, by README.md. It knows nothing of anyone else, so a server that agrees with
-// it gives nothing away. `is_live` says whether the latest run began since the server did.
-type Model { student: Student, client: Client, runs: List<ModelRun> = [], is_live: Bool = false }
+// it gives nothing away.
+type Model { student: Student, client: Client, runs: List<ModelRun> = [] }
 
 fn Model.start_run(edit self) {
   reply = @client.ask("START", "delay={@student.delay}")
@@ -1366,7 +1371,6 @@ fn Model.start_run(edit self) {
     }
   } else {
     @runs.push(ModelRun {})
-    @is_live = true
   }
 
   expect reply == "STARTED run={@runs.size} delay={@student.delay} loss=0"
@@ -1375,7 +1379,7 @@ fn Model.start_run(edit self) {
 fn Model.drive(edit self, offset: Offset, sequence: Int) {
   named = max(@runs.size + offset, 1)
   reply = @client.ask("DRIVE", "{named} {sequence} {@student.push}")
-  if not @is_live or named != @runs.size {
+  if named != @runs.size {
     expect reply == "ERR no_run"
     return
   }
@@ -1393,7 +1397,7 @@ fn Model.drive(edit self, offset: Offset, sequence: Int) {
 fn Model.stop(edit self, offset: Offset) {
   named = max(@runs.size + offset, 1)
   reply = @client.ask("STOP", "{named}")
-  if not @is_live or named != @runs.size {
+  if named != @runs.size {
     expect reply == "ERR no_run"
     return
   }
@@ -1409,7 +1413,6 @@ fn Model.end_latest(edit self, why: Str) {
 // A run that hadn't ended is lost, and so is the key.
 fn Model.come_back(edit self) {
   @runs.retain(run => run.why is not none)
-  @is_live = false
   expect @client.ask("RUNS") == "ERR bad_key"
   @client = log_in(@student.name)
 }
@@ -1419,6 +1422,13 @@ fn Model.check_runs(edit self) {
   saved = @runs.count(run => run.why is not none)
   expect @client.ask("RUNS") == if saved == 0 { "SAVED none" } else { "SAVED first=1 last={saved}" }
   expect @client.ask("TRACE", "{@runs.size + 1}") == "ERR no_run"
+  if saved == @runs.size {
+    for offset in -1..=1 {
+      @stop(offset)
+      @drive(offset, 1)
+    }
+  }
+
   for index in 0..@runs.size {
     page = @client.ask("TRACE", "{index + 1}")
     edit run = @runs[index]

@@ -26,6 +26,8 @@
 10. I learn nothing about my pole on a task until that run has begun as an attempt.
 11. A sheet counts every attempt that its students had ended at that task when I asked for it, or
     it's refused.
+12. If I've been told that my latest run has ended, STOP and DRIVE say the same after any restart,
+    until I set up another.
 
 ## Other rules
 - A student has one run at a time. START with the same options as a run that hasn't had a command
@@ -48,6 +50,7 @@
   the only way in which rule 6 lets a trace go.
 - A shutdown ends and saves the runs in progress. A crash loses any run that isn't on disk yet, and
   its number is used again.
+- A DRIVE for a run that has ended still has that run's delay and loss, even after a restart.
 - While a student's finished run can't be saved, they can't start another.
 - MARKS waits up to a second for the attempts that had ended, as STOP does for its run, and then gets
   `ERR not_saved`. Each page is a request of its own, so a later page can count later attempts.

@@ -124,7 +124,9 @@ are whole, and times are in ms. If no reply comes, any request can safely be sen
 Number a run's commands upward from 1. In a reading, `command` is `applied`, `braking` if the
 guardian replaced it, or `stale` if its number wasn't the highest yet and it was ignored.
 `interventions` counts the takeovers so far, including those that came between two commands.
-`ENDED` is only sent once the run is on disk, whichever request it answers.
+`ENDED` is only sent once the run is on disk, whichever request it answers. After a restart, your
+latest run is the newest one that was saved, and STOP and DRIVE give its ending until you set up
+another.
 
 `delay` (0 to 500) is added to each DRIVE's round trip, half each way. `loss` (0 to 100) is the
 chance that a DRIVE is dropped, and again that its reply is. Other requests aren't affected. `knock`
@@ -258,6 +260,8 @@ that it's then on disk, and survives restarts, crashes and a bad disk. It's also
 each run gets a new number, without which the run and its score would be dropped as a repeat.
 - A finished run is saved unchanged, under its own student and number.
 - Until a run is saved, no START replaces it, and no request is answered with ENDED for it.
+- For a student who hasn't set up a run since the server started, STOP and DRIVE never deny their
+  newest saved run, and an ENDED has the ending that was saved.
 - A saved run never changes, and an attempt is never removed. A practice run only goes to make room
   for a later run of the same student. That the newest 200 are kept is only tested.
 

@@ -2,7 +2,7 @@
 // can, so `student` may name one.
 import shared_state
 import server/saved_state
-import ./archive { Archive, RunNumber, database }
+import ./archive { Archive, Record, RunNumber, database }
 import ./conditions { Conditions }
 import ./grading { Mark, Setup, Task, TaskName, Terms }
 import ./lab { Benches, Lab }
@@ -32,6 +32,7 @@ pub fn perform(roster: Roster, student: Str, action: Action) -> Reply? fails Ref
   }
 
   claim before Lab.stop(_, who, number, _) { who == student and action == :stop(number) }
+  claim before Lab.has_bench(_, who) { who == student }
   claim before Lab.link(_, who, _) { who == student }
   claim before Lab.task_to_begin(_, who, _) { who == student }
   claim before Lab.needs_saving(_, who, _) { who == student }
@@ -78,13 +79,20 @@ pub fn perform(roster: Roster, student: Str, action: Action) -> Reply? fails Ref
   claim before Lab.drive(_, _, _, _, now) { last Clock.monotonic returned time and time == now }
   claim before Lab.stop(_, _, _, now) { last Clock.monotonic returned time and time == now }
 
-  // STARTED, a reading or a trace is passed on just as the lab or the archive gave it.
+  // STARTED, a reading, an ending or a trace is passed on just as the lab or the archive gave it.
   claim if succeeds and result is some(reply) and reply is :started(_, _) {
     any Lab.start returned given { identical(given, reply) }
   }
 
   claim if succeeds and result is some(reply) and (action is :drive(_, _) or reply is :reading(_)) {
-    any Lab.drive returned given { identical(given, reply) }
+    (any Lab.drive returned given { identical(given, reply) })
+      or (Lab.drive failed _ and shows_saved_ending(reply, student, action))
+  }
+
+  claim if succeeds and action is :stop(_) {
+    result is some(reply)
+      and ((any Lab.stop returned given { identical(given, reply) })
+        or (Lab.stop failed _ and shows_saved_ending(reply, student, action)))
   }
 
   claim if succeeds and result is some(:page(number, record, from)) {
@@ -108,6 +116,13 @@ pub fn perform(roster: Roster, student: Str, action: Action) -> Reply? fails Ref
       and (after Lab.stop returned _ { saving.wait_for_save(student) returned true })
   }
 
+  // STOP and DRIVE only deny a run if it's neither on the bench nor the latest from before a
+  // restart.
+  claim if fails Refusal.no_run and action is :stop(number) | :drive(number, _) {
+    (Lab.link(_, student, number) returned none or Lab.drive failed _ or Lab.stop failed _)
+      and run_before_restart(student, number) failed _
+  }
+
   if is_for_instructors(action) and not roster.is_instructor(student) { fail :forbidden }
   reply: Reply? = match action {
     :start(conditions) => start(student, conditions)
@@ -125,6 +140,13 @@ pub fn perform(roster: Roster, student: Str, action: Action) -> Reply? fails Ref
 
   if reply is some(:ended(_, _)) and not saving.wait_for_save(student) { fail :not_saved }
   reply
+}
+
+spec fn shows_saved_ending(reply: Reply, student: Str, action: Action) -> Bool {
+  action is :stop(number) | :drive(number, _)
+    and any run_before_restart(who, asked) returned record {
+      who == student and asked == number and reply == :ended(number, record.ending)
+    }
 }
 
 fn is_for_instructors(action: Action) -> Bool {
@@ -189,7 +211,8 @@ fn set_up(student: Str, setup: Setup) -> Reply {
 fn drive(student: Str, number: RunNumber, command: Command) -> Reply? fails Refusal {
   // The command crosses the run's link once on its way in, and its reply once on the way out.
   claim before Link.carry(used) {
-    any Lab.link returned some(asked_for) { used == asked_for }
+    (any Lab.link returned some(asked_for) { used == asked_for })
+      or (Lab.link returned none and any run_before_restart returned record { used == record.link })
   }
 
   claim before Lab.drive { Link.carry.calls.size == 1 and last Link.carry returned true }
@@ -208,17 +231,43 @@ fn drive(student: Str, number: RunNumber, command: Command) -> Reply? fails Refu
     }
   }
 
-  link = shared_state.read(Benches, all => all.link(student, number)) else fail :no_run
+  link = shared_state.read(Benches, all => all.link(student, number))
+    else run_before_restart(student, number).link
   if not link.carry() { return none }
   to_begin = shared_state.read(Benches, all => all.task_to_begin(student, number))
   if to_begin is some(name) and saved_task(name).is_closed { fail :closed }
-  reply =
-    shared_state.change(Benches, (all, _) => all.drive(student, number, command, Clock.monotonic()))
+  reply = shared_state.change(
+    Benches,
+    (all, _) => all.drive(student, number, command, Clock.monotonic()),
+  ) catch :no_run {
+    Reply.ended(number, run_before_restart(student, number).ending)
+  }
+
   if link.carry() { reply } else { none }
 }
 
 fn stop(student: Str, number: RunNumber) -> Reply fails Refusal {
-  shared_state.change(Benches, (all, _) => all.stop(student, number, Clock.monotonic()))
+  shared_state.change(
+    Benches,
+    (all, _) => all.stop(student, number, Clock.monotonic()),
+  ) catch :no_run {
+    :ended(number, run_before_restart(student, number).ending)
+  }
+}
+
+// A restart clears the benches, so until a student sets up a run, their latest is in the archive.
+fn run_before_restart(student: Str, number: RunNumber) -> Record fails Refusal {
+  claim if succeeds {
+    Lab.has_bench(_, student) returned false
+      and last Archive.record_if_newest(_, student, number) returned some(saved)
+      and saved == result
+  } else {
+    Lab.has_bench(_, student) returned true
+      or Archive.record_if_newest(_, student, number) returned none
+  }
+
+  if shared_state.read(Benches, all => all.has_bench(student)) { fail :no_run }
+  database.state().record_if_newest(student, number) else fail :no_run
 }
 
 fn list_runs(student: Str) -> Reply {

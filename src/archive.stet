@@ -130,6 +130,22 @@ pub fn Archive.next_number(self, student: Str) -> RunNumber {
   last + 1
 }
 
+// Like `record`, but only gives the student's newest run.
+pub fn Archive.record_if_newest(self, student: Str, number: RunNumber) -> Record? {
+  claim if result is some(record) {
+    @runs.row((student, number)) == record
+      and every later: Int { later <= number or @runs.row((student, later)) is none }
+  } else {
+    @runs.row((student, number)) is none
+      or (@span(student) is some((_, later))
+        and later > number
+        and @runs.row((student, later)) is not none)
+  }
+
+  (_, last) = try @span(student)
+  if number == last { @record(student, number) } else { none }
+}
+
 // Adding a run again does nothing, so a save whose outcome is unknown can be repeated.
 fn Archive.add(edit self, student: Str, number: RunNumber, record: Record) {
   // A new run is stored as it was given, and nobody else's runs are touched.

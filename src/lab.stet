@@ -80,6 +80,13 @@ pub fn Lab.start(
   :started(number, setup)
 }
 
+// Whether the student has set up a run since the server started.
+pub fn Lab.has_bench(self, student: Str) -> Bool {
+  claim result == (@benches.get(student) is not none)
+
+  @benches.has(student)
+}
+
 pub fn Lab.link(self, student: Str, number: RunNumber) -> Link? {
   claim (result is not none) == (@benches.get(student)?.number == number)
   claim if result is some(link) { link == @benches.at(student).setup.conditions.link }

@@ -1316,6 +1316,49 @@ test "after a restart, STOP and DRIVE tell how my latest run ended, until I set 
   })
 }
 
+test "after a restart, a DRIVE still crosses its run's link, and a START can overtake it" {
+  with_server(() => {
+    var ann = log_in("ann"), bob = log_in("bob")
+    _ = log_in("prof").ask("ASSIGN", "quiz attempts=1 delay=400")
+    _ = bob.ask("START", "loss=100")
+    _ = ann.begin("quiz")
+    _ = log_in("prof").ask("CLOSE", "quiz")
+    wait(1m)
+    send_sigterm()
+    start([])
+    (ann, bob) = (log_in("ann"), log_in("bob"))
+    expect bob.ask("DRIVE", "1 1 0") == "" and bob.ask("STOP", "1") == "ENDED run=1 why=shutdown"
+
+    [direct, delayed] = [("STOP", "1"), ("DRIVE", "1 0 0")].map(((verb, rest)) => {
+      since = Clock.monotonic()
+      expect ann.ask(verb, rest) == "ENDED run=1 why=time_up"
+      Clock.monotonic() - since
+    })[..] else panic("there are two")
+
+    expect delayed - direct == 400ms
+
+    expect send("ann", "DRIVE {ann.key} 1 2 0", limit: 1ms) == ""
+    expect ann.ask("START") == "STARTED run=2 delay=0 loss=0"
+    expect send("ann", "") == "ERR no_run"
+  })
+}
+
+test "an ending that's first told after a crash survives a power cut" {
+  with_server(() => {
+    ann = log_in("ann")
+    _ = ann.ask("START")
+    set_disk_fault(:slow(8s))
+    expect ann.ask("STOP", "1") == "ERR not_saved"
+    kill()
+    set_disk_fault(:ok)
+    start([])
+    expect log_in("ann").ask("STOP", "1") == "ENDED run=1 why=stopped"
+    power_loss()
+    start([])
+    expect log_in("ann").ask("STOP", "1") == "ENDED run=1 why=stopped"
+  })
+}
+
 test "after a crash, my latest run is the last one that was saved" {
   with_server(() => {
     var bob = log_in("bob")

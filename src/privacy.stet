@@ -5,6 +5,7 @@ part of lab
 // All that a request can ask of the lab. Add a case for each new method that takes a student.
 pub type Question =
   | start(Setup, tilt: Angle, knocks: List<Knock>, first_number: RunNumber)
+  | has_bench
   | link(RunNumber)
   | task_to_begin(RunNumber)
   | drive(RunNumber, Command)
@@ -16,6 +17,7 @@ pub type Question =
 type Outcome =
   | replied(Reply)
   | refused(Refusal)
+  | has_bench(Bool)
   | link(Link?)
   | task(TaskName?)
   | needs_saving(Bool)
@@ -27,6 +29,7 @@ fn Lab.outcome(edit self, student: Str, question: Question, now: MonotonicTime) 
   match question {
     :start(setup, tilt, knocks, first_number) =>
       :replied(@start(student, setup, tilt, knocks, first_number))
+    :has_bench => :has_bench(@has_bench(student))
     :link(number) => :link(@link(student, number))
     :task_to_begin(number) => :task(@task_to_begin(student, number))
     :drive(number, command) =>

@@ -65,6 +65,8 @@
   who has left the roster. Neither is on the sheet.
 - A student's CLOSE of an unknown task is `forbidden`, and not `no_task`.
 - An attempt that scores 0 is still named on the sheet, as in `used=1 best=0 run=7`.
+- Given 60 seconds or more, the example controller gives up and stops its run 5 seconds after its
+  last reading says that time should be up, or after 65 seconds if it has had none.
 - A student can be logged in from 8 addresses, and a ninth logs out the first. They all share the
   student's run and pace.
 - A datagram that's too long or doesn't begin with a verb gets no reply. Nor does one whose refusal

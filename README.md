@@ -23,7 +23,8 @@ whoever can read someone's datagrams can act as them.
 
 examples/balance.py is a small controller that students can start from. If its START gets BUSY, it
 names the run that's in the way and exits with 1. Add `--stop-old` to its options to have it stop
-that run instead, even if it's an attempt.
+that run instead, even if it's an attempt. Given 60 seconds or more, it drives until the run's time
+is up.
 
 **Use a new data folder for each class.** Data stays under its student's name when they leave the
 roster, so a later student with that name would get their traces, marks and used attempts. A folder

@@ -5,6 +5,8 @@
         [--stop-old]
     balance.py HOST:PORT TOKEN SECONDS task=NAME [--stop-old]
 
+With SECONDS of 60 or more, it drives until the run's time is up.
+
 The cart begins P mm from the middle (-1200 to 1200), rolling at V mm/s (-3000 to 3000). The two have
 to leave it room to stop on the rail.
 
@@ -17,6 +19,8 @@ import time
 
 PERIOD = 0.02  # seconds between commands
 MAX_PUSH = 10000
+RUN_SECONDS = 60
+PATIENCE = 5  # seconds to keep driving after the run's time should be up
 
 
 def fields(line):
@@ -68,7 +72,15 @@ class Controller:
 def drive(lab, key, run, seconds):
     controller = Controller()
     start = time.monotonic()
-    for seq in range(1, round(seconds / PERIOD) + 1):
+
+    # A run's clock starts when a command first arrives, so only the server can say when it's up.
+    is_full = seconds >= RUN_SECONDS
+    if is_full:
+        seconds = RUN_SECONDS + PATIENCE
+
+    seq = 0
+    while seq < round(seconds / PERIOD):
+        seq += 1
         lab.send(f"DRIVE {key} {run} {seq} {controller.push}".encode())
         for reply in receive(lab, start + seq * PERIOD):
             if reply.startswith("ENDED"):
@@ -78,6 +90,8 @@ def drive(lab, key, run, seconds):
             if reply.startswith("READING"):
                 seen = fields(reply)
                 controller.update(int(seen["t"]), int(seen["position"]), int(seen["angle"]))
+                if is_full:
+                    seconds = seq * PERIOD + RUN_SECONDS - int(seen["t"]) / 1000 + PATIENCE
 
 
 def print_trace(lab, key, run):

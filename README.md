@@ -261,8 +261,8 @@ that it's then on disk, and survives restarts, crashes and a bad disk. It's also
 each run gets a new number, without which the run and its score would be dropped as a repeat.
 - A finished run is saved unchanged, under its own student and number.
 - Until a run is saved, no START replaces it, and no request is answered with ENDED for it.
-- For a student who hasn't set up a run since the server started, STOP and DRIVE never deny their
-  newest saved run, and an ENDED has the ending that was saved.
+- For a student who hasn't set up a run since the server started, STOP and DRIVE never get
+  `no_run` for their newest saved run, and an ENDED has the ending that was saved.
 - A saved run never changes, and an attempt is never removed. A practice run only goes to make room
   for a later run of the same student. That the newest 200 are kept is only tested.
 
@@ -284,8 +284,8 @@ each run gets a new number, without which the run and its score would be dropped
   a SHEET has the marks in order, and at least one if any are left. Who is on the sheet and in what
   order, and that a page fits in 1,200 bytes, is only tested.
 - A sheet is only read from the archive once every attempt that its students had ended at that task
-  is saved, including one whose time ran out in silence. No other run is among those that it waits
-  for. That the sheet does then come is only tested.
+  is saved, including one whose time ran out in silence. That nothing else holds it up is only
+  tested.
 
 The rest is only tested. That includes the text of the other replies, which way the pole starts
 leaning, and the limits on pace and logins. Tests compare the whole server with a model, across

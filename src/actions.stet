@@ -39,6 +39,7 @@ pub fn perform(roster: Roster, student: Str, action: Action) -> Reply? fails Ref
   claim before Archive.span(_, who) { who == student }
   claim before Archive.next_number(_, who) { who == student }
   claim before Archive.record(_, who, _) { who == student }
+  claim before Archive.record_if_newest(_, who, _) { who == student }
 
   // Only an instructor sets or closes a task.
   claim before Changes.propose(_, name, task) {
@@ -66,7 +67,11 @@ pub fn perform(roster: Roster, student: Str, action: Action) -> Reply? fails Ref
       }
   }
 
-  // No sheet is made until the attempts that its students had ended are saved.
+  // A sheet is only read from the archive once the attempts that its students had ended are in it.
+  claim before saved_state.Database.state {
+    if action is :fetch_marks(_, _) { saving.wait_for_attempts returned true }
+  }
+
   claim before Archive.marks(_, task, names) { saving.wait_for_attempts(task, names) returned true }
 
   // Only an instructor is shown someone else's run, and never a practice run.
@@ -351,9 +356,6 @@ fn fetch_marks(roster: Roster, student: Str, name: TaskName, from_line: Size) ->
 }
 
 fn saved_marks(name: TaskName, students: [Text]) -> List<Mark> fails Refusal {
-  // The archive is read after the wait, so an attempt that had ended isn't missed.
-  claim before saved_state.Database.state { saving.wait_for_attempts(name, students) returned true }
-
   if not saving.wait_for_attempts(name, students) { fail :not_saved }
   saved = database.state()
   if saved.task(name) is none { fail :no_task }

@@ -37,6 +37,7 @@ claim never uses actions.perform except [server.answer]
 claim never uses Benches except [actions.perform, saving.keep_saving, saving.end_and_save_all]
 claim never uses Pending except [actions.perform, saving.keep_saving, saving.end_and_save_all]
 claim never uses archive.Archive.record except [actions.perform]
+claim never uses archive.Archive.record_if_newest except [actions.perform]
 claim never uses archive.Archive.attempt except [actions.perform]
 claim never uses archive.Archive.marks except [actions.perform]
 claim never uses Udp.reply except [server.handle]

@@ -1,12 +1,7 @@
 # Notes
 
 ## Open questions
-- **What if a cart would start too fast to stop before the end of the rail?** The ranges of
-  `position` and `speed` allow that, as in `position=1200 speed=3000`, but it would break rule 1, and
-  starting it slower or further in would break rule 9. So START and ASSIGN refuse just those pairs,
-  with `ERR syntax`, as they do any number that's out of range. At 3000 mm/s the cart needs 435 mm,
-  so `position=765 speed=3000` is taken and `position=766 speed=3000` isn't. The owner may prefer a
-  refusal with a word of its own, or narrower ranges.
+None.
 
 ## Rules that must always hold
 1. My cart never leaves the rail, whatever I send, and even if I send nothing.
@@ -31,7 +26,8 @@
 
 ## Other rules
 - A student has one run at a time. START with the same options as a run that hasn't had a command
-  yet returns that run, and such a run waits for as long as it takes.
+  yet returns that run, and such a run waits for as long as it takes. So two controllers that start
+  together with the same options share a run, and neither gets BUSY.
 - A copy of a START that arrives after its run is over sets up another. A START with other options
   gets BUSY until that one is stopped, which saves an empty practice run.
 - A command that was replaced by braking has still used up its sequence number. Number 0 never
@@ -49,7 +45,7 @@
 - A practice run is kept while it's among the student's newest 200 runs, counting attempts. That's
   the only way in which rule 6 lets a trace go.
 - A shutdown ends and saves the runs in progress. A crash loses any run that isn't on disk yet, and
-  its number is used again.
+  its number is used again. So no later sheet counts an attempt that was lost that way.
 - A DRIVE for a run that has ended still has that run's delay and loss, even after a restart.
 - While a student's finished run can't be saved, they can't start another.
 - MARKS waits up to a second for the attempts that had ended, as STOP does for its run, and then gets
@@ -67,7 +63,6 @@
 - An attempt that scores 0 is still named on the sheet, as in `used=1 best=0 run=7`.
 - Given 60 seconds or more, the example controller gives up and stops its run 5 seconds after its
   last reading says that time should be up, or after 65 seconds if it has had none.
-- A student can be logged in from 8 addresses, and a ninth logs out the first. They all share the
-  student's run and pace.
+- All of a student's logins share their run and their pace.
 - A datagram that's too long or doesn't begin with a verb gets no reply. Nor does one whose refusal
   would be longer than itself, so that a forged sender can't be used to flood someone.

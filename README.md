@@ -30,6 +30,9 @@ is up.
 roster, so a later student with that name would get their traces, marks and used attempts. A folder
 from an older version of the server still opens, but that version can't open it again afterward.
 
+**A ninth login cuts off the first,** even if that one is driving an attempt. A person can be logged
+in from 8 addresses, and each call of an example script logs in from a new one.
+
 One core kept up with 500 students sending 50 commands a second, in 70 MB. It saturated at about
 45,000 commands a second, and beyond that datagrams are late or dropped.
 
@@ -38,7 +41,8 @@ student keeps their newest 200 runs and every attempt, so allow 2.2 MB a student
 attempt that the tasks give them. For a class of 500, that's 1.1 GB, and 55 MB more for each task of
 10 attempts. A run that keeps calling the guardian takes ten times the usual room or more. Leave
 room to spare: if the runs outgrow memory, saves and requests fail for everyone until the server is
-restarted with more.
+restarted with more. **Restarting a server that's short of memory loses the finished attempts that
+it couldn't save.**
 
 ## Grading a task
 
@@ -54,7 +58,8 @@ A student makes an attempt by naming the task. They can practice as often as the
     $ examples/balance.py 127.0.0.1:7000 $token 60 task=lab1
 
 At the deadline, close the task and print the sheet as CSV. An attempt that's under way still
-counts, so the marks are final a little over a minute after the close.
+counts, so the marks are final a little over a minute after the close. **A restart in that minute
+takes away any attempt that's under way, with no retake.**
 
     $ examples/instructor.py 127.0.0.1:7000 $prof close lab1
     TERMS task=lab1 state=closed attempts=2 delay=40 loss=0 knock=800
@@ -290,7 +295,8 @@ each run gets a new number, without which the run and its score would be dropped
 The rest is only tested. That includes the text of the other replies, which way the pole starts
 leaning, and the limits on pace and logins. Tests compare the whole server with a model, across
 restarts. The scripts in test/ run the built server with the example scripts, a class of 300 that
-drives at once, a sheet of 500, and data folders from two older versions.
+drives at once, a sheet of 500, a disk that refuses writes, and data folders from two older
+versions. slow/full_marks.py has the example controller make full attempts, and is run by hand.
 
 ## The code
 

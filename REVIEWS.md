@@ -1,5 +1,8 @@
 # Reviews
 
+Nothing below is still open. The bug is fixed, and so are the first review's questions 2 and 4 and
+the second's 2 and 3. The owner has settled the rest as they stand.
+
 ## 2027-01-07, of 5fd6637
 
 One small bug. No saved run or mark was lost or changed, nobody saw what wasn't theirs, and nothing

@@ -1820,6 +1820,7 @@ fn set_scene(clients: [Client], runs: [LatestRun], disk: DiskState) {
   }
 
   wait(time_up - Clock.monotonic())
+  expect Clock.monotonic() == time_up
 }
 
 test "a sheet counts every attempt that has ended, and only an unsaved one of its own holds it up" (
@@ -1832,7 +1833,9 @@ test "a sheet counts every attempt that has ended, and only an unsaved one of it
       _ = clients[Int(Person.prof)].ask("ASSIGN", "{job.name} attempts=1")
     }
 
-    wait(500ms)  // so that the minute ends between two of the saver's looks
+    // The runs' minute ends between two of the saver's looks, and well after the server's own first
+    // minute, when the store makes syncs that block everything until a stall is over.
+    wait(20.5s)
     set_scene(clients, runs, disk)
 
     for asker in Person.all {

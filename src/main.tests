@@ -5,77 +5,13 @@ import server/scenarios {
   write_bytes,
 }
 import ./cart
+import ./scenes/helpers {
+  Client, field, log_in, log_in_from, number, send, start_with_roster, token_of, with_server,
+}
 
 with scenarios
 
-fn token_of(student: Str) -> Text { "token-of-{student}-0123456789" }
-
-fn with_server(scenario: fn()) {
-  roster = [("cy", 0), ("prof", 1), ("ann", 0), ("bob", 0)]
-    .map(((name, role)) => "{name} {role} {token_of(name)}\n")
-    .join("")
-  scenarios.run(
-    main,
-    settings: ["--listen", "127.0.0.1:8090", "--roster", "roster"],
-    files: [("roster", roster)],
-    scenario,
-  )
-}
-
-// Sends a datagram from the named socket, unless it's empty, and returns the next one to arrive.
-fn send(socket: Str, text: Str, limit: Duration = 2s) -> Text {
-  udp_connect_to(socket, 8090)
-  write_bytes(socket, text, limit).bytes().utf8_lossy().trim_suffix("\n")
-}
-
-fn log_in_from(socket: Str, student: Str) -> Text {
-  reply = send(socket, "LOGIN {token_of(student)}\n")
-  reply.strip_prefix("WELCOME ") else panic("LOGIN got {reply}")
-}
-
-// A student who has logged in from the named socket.
-type Client { socket: Text, key: Text }
-
-fn log_in(student: Str) -> Client {
-  Client { socket: student, key: log_in_from(student, student) }
-}
-
-fn Client.ask(self, verb: Str, rest: Str = "") -> Text { send(@socket, "{verb} {@key} {rest}") }
-
-// The value of the first `name=value` in a reply.
-fn field(reply: Str, name: Str) -> Text {
-  for word in reply.words() {
-    if word.strip_prefix("{name}=") is some(value) { return value }
-  }
-
-  panic("there's no {name} in {reply}")
-}
-
-fn number(reply: Str, name: Str) -> Int { field(reply, name).to_int() else panic("not a number") }
-
-// Fetches every page of a trace, and returns its lines.
-fn Client.trace(self, run: Int) -> List<Text> { @all_lines("TRACE", "{run}") }
-
-fn Client.all_lines(self, verb: Str, rest: Str) -> List<Text> {
-  var lines = List<Text>()
-  loop {
-    wait(10ms)
-    page = @ask(verb, "{rest} {lines.size}")
-    for line in page.lines()[1..] { lines.push(line) }
-    if lines.size == number(page, "lines") { return lines }
-  }
-}
-
 // ## The roster
-
-// Starts the server on this roster, and returns its exit code if it refused to run.
-fn start_with_roster(text: Str) -> Int? {
-  send_sigterm()
-  scenarios.write_file("roster", text)
-  since = checkpoint()
-  start([])
-  since.exit_codes().first()
-}
 
 test "a roster that gives two students one name is refused, and the log says which" {
   with_server(() => {
@@ -765,15 +701,6 @@ test "whatever fails, a task that was confirmed as set or closed stays so" {
 }
 
 // ## Attempts
-
-// Starts a run on the task, sends it one command, and returns its number.
-fn Client.begin(self, task: Str) -> Int {
-  run = number(@ask("START", "task={task}"), "run")
-  expect @ask("DRIVE", "{run} 1 0").starts_with("READING")
-  run
-}
-
-fn Client.summary(self, run: Int) -> Text { @ask("TRACE", "{run}").lines()[1] }
 
 test "a run is an attempt if a command starts its clock, and STOP or its time ends it" {
   with_server(() => {

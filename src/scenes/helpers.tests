@@ -1,0 +1,89 @@
+// What the scenes share. A scene is a test that runs the real main on a simulated network, disk and
+// clock.
+import server/scenarios {
+  checkpoint, kill, power_loss, send_sigterm, start, udp_connect_to, wait, write_bytes,
+}
+import ../main
+
+// ## The server
+
+pub fn token_of(name: Str) -> Text { "token-of-{name}-0123456789" }
+
+// Starts a fresh server, whose roster has the instructor prof and the students ann, bob and cy.
+pub fn with_server(scene: fn()) {
+  roster = [("cy", 0), ("prof", 1), ("ann", 0), ("bob", 0)]
+    .map(((name, role)) => "{name} {role} {token_of(name)}\n")
+    .join("")
+  scenarios.run(
+    main.main,
+    settings: ["--listen", "127.0.0.1:8090", "--roster", "roster"],
+    files: [("roster", roster)],
+    scene,
+  )
+}
+
+// Starts the server again on this roster, and returns its exit code if it refused to run.
+pub fn start_with_roster(text: Str) -> Int? {
+  send_sigterm()
+  scenarios.write_file("roster", text)
+  since = checkpoint()
+  start([])
+  since.exit_codes().first()
+}
+
+// ## Clients
+
+// Sends a datagram from the named socket, unless it's empty, and returns the next one to arrive.
+pub fn send(socket: Str, text: Str, limit: Duration = 2s) -> Text {
+  udp_connect_to(socket, 8090)
+  write_bytes(socket, text, limit).bytes().utf8_lossy().trim_suffix("\n")
+}
+
+// Someone who has logged in from the named socket.
+pub data Client { socket: Text, key: Text }
+
+pub fn log_in_from(socket: Str, name: Str) -> Text {
+  reply = send(socket, "LOGIN {token_of(name)}\n")
+  reply.strip_prefix("WELCOME ") else panic("LOGIN got {reply}")
+}
+
+pub fn log_in(name: Str) -> Client { Client { socket: name, key: log_in_from(name, name) } }
+
+pub fn Client.ask(self, verb: Str, rest: Str = "") -> Text { send(@socket, "{verb} {@key} {rest}") }
+
+// Starts a run on the task, sends it one command, and returns its number.
+pub fn Client.begin(self, task: Str) -> Int {
+  run = number(@ask("START", "task={task}"), "run")
+  expect @ask("DRIVE", "{run} 1 0").starts_with("READING")
+  run
+}
+
+pub fn Client.summary(self, run: Int) -> Text { @ask("TRACE", "{run}").lines()[1] }
+
+// Fetches every page of a trace, and returns its lines.
+pub fn Client.trace(self, run: Int) -> List<Text> { @all_lines("TRACE", "{run}") }
+
+pub fn Client.all_lines(self, verb: Str, rest: Str) -> List<Text> {
+  var lines = List<Text>()
+  loop {
+    wait(10ms)
+    page = @ask(verb, "{rest} {lines.size}")
+    for line in page.lines()[1..] { lines.push(line) }
+    if lines.size == number(page, "lines") { return lines }
+  }
+}
+
+// ## Replies
+
+// The value of the first `name=value` in a reply.
+pub fn field(reply: Str, name: Str) -> Text {
+  for word in reply.words() {
+    if word.strip_prefix("{name}=") is some(value) { return value }
+  }
+
+  panic("there's no {name} in {reply}")
+}
+
+pub fn number(reply: Str, name: Str) -> Int {
+  field(reply, name).to_int() else panic("not a number")
+}

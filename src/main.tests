@@ -6,7 +6,8 @@ import server/scenarios {
 }
 import ./cart
 import ./scenes/helpers {
-  Client, field, log_in, log_in_from, number, send, start_with_roster, token_of, with_server,
+  Client, field, log_in, log_in_after, log_in_from, log_in_many, number, restart, send,
+  start_with_roster, token_of, with_server,
 }
 
 with scenarios
@@ -52,11 +53,11 @@ test "whatever the roster, no two of its tokens share a run" (lines: RosterLines
 
 test "a repeated login gets the same key, and another address gets its own" {
   with_server(() => {
-    key = log_in_from("desk", "ann")
+    key = log_in_from("desk", "ann").key
     expect key.size == 32
-    expect log_in_from("desk", "ann") == key
-    expect log_in_from("laptop", "ann") != key
-    expect log_in_from("desk", "bob") != key
+    expect log_in_from("desk", "ann").key == key
+    expect log_in_from("laptop", "ann").key != key
+    expect log_in_from("desk", "bob").key != key
   })
 }
 
@@ -66,7 +67,7 @@ test "a token that isn't on the roster is refused, and guessing is slowed down" 
     replies = tasks.map_index(40, i => send("eve-{i}", "LOGIN guess-number-{i % 10}"))
     expect replies.count(reply => reply == "ERR bad_token") == 30
     expect replies.count(reply => reply == "ERR slow_down") == 10
-    _ = log_in_from("ann", "ann")
+    _ = log_in("ann")
   })
 }
 
@@ -91,7 +92,7 @@ test "a key works only from its own address, and only on its own student's runs"
     ann = log_in("ann")
     bob = log_in("bob")
     _ = ann.ask("START")
-    thief = Client { ..ann, socket: "bob" }
+    thief = ann.stolen_by("bob")
     expect thief.ask("DRIVE", "1 9 5000") == "ERR bad_key"
     expect thief.ask("STOP", "1") == "ERR bad_key"
     expect bob.ask("DRIVE", "1 9 5000") == "ERR no_run"
@@ -107,7 +108,7 @@ test "a ninth address logs out the first, and a run carries on from a new addres
     for i in 1..sessions.max_sessions_per_student { _ = log_in_from("other-{i}", "ann") }
     expect field(ann.ask("DRIVE", "1 1 0"), "command") == "applied"
 
-    moved = Client { socket: "laptop", key: log_in_from("laptop", "ann") }
+    moved = log_in_from("laptop", "ann")
     expect ann.ask("DRIVE", "1 2 0") == "ERR bad_key"
     expect field(moved.ask("DRIVE", "1 1 0"), "command") == "stale"
     expect field(moved.ask("DRIVE", "1 2 0"), "command") == "applied"
@@ -257,7 +258,7 @@ test "a command that would crash the cart is replaced by braking, and reported" 
 
 test "when one command arrives from several sockets at once, only one copy drives" {
   with_server(() => {
-    clients = List.filled_by(3, i => Client { socket: "s{i}", key: log_in_from("s{i}", "ann") })
+    clients = log_in_many(3, "ann")
     (starts, drives) = simulate(
       only: [],
       () => (
@@ -294,9 +295,9 @@ test "the delay holds up the command itself, and not just its reply" {
     expect number(ann.ask("DRIVE", "1 1 0"), "t") == 0
 
     // This one is still on its way when the run stops, so it's never applied.
-    expect send("ann", "DRIVE {ann.key} 1 2 0", limit: 1ms) == ""
+    expect ann.ask("DRIVE", "1 2 0", limit: 1ms) == ""
     expect ann.ask("STOP", "1") == "ENDED run=1 why=stopped"
-    expect send("ann", "") == "ENDED run=1 why=stopped"
+    expect ann.next_reply() == "ENDED run=1 why=stopped"
   })
 }
 
@@ -306,11 +307,11 @@ test "a delayed command can't reach the student's next run, or hold up anyone el
     bob = log_in("bob")
     _ = ann.ask("START", "delay=500")
     _ = bob.ask("START")
-    expect send("ann", "DRIVE {ann.key} 1 9 10000", limit: 1ms) == ""
-    expect send("bob", "DRIVE {bob.key} 1 1 0", limit: 1ms).starts_with("READING")
+    expect ann.ask("DRIVE", "1 9 10000", limit: 1ms) == ""
+    expect bob.ask("DRIVE", "1 1 0", limit: 1ms).starts_with("READING")
     _ = ann.ask("STOP", "1")
     _ = ann.ask("START")
-    expect send("ann", "") == "ERR no_run"
+    expect ann.next_reply() == "ERR no_run"
     expect ann.ask("DRIVE", "2 1 0").starts_with("READING run=2 seq=1 command=applied t=0 ")
   })
 }
@@ -322,7 +323,7 @@ test "commands and replies are each lost at the rate asked for" {
     _ = ann.ask("START", "loss=50")
     replies = List.filled_by(400, i => {
       wait(10ms)
-      send("ann", "DRIVE {ann.key} 1 {i + 1} 0", limit: 10ms)
+      ann.ask("DRIVE", "1 {i + 1} 0", limit: 10ms)
     })
 
     expect 55 <= replies.count(reply => reply != "") <= 145
@@ -336,7 +337,7 @@ test "a lost command never reaches the motor, and one whose reply is lost does" 
     ann = log_in("ann")
     _ = ann.ask("START", "loss=30")
     replies = List.filled_by(600, i => {
-      reply = send("ann", "DRIVE {ann.key} 1 {i + 1} {i % 21 - 10}", limit: 10ms)
+      reply = ann.ask("DRIVE", "1 {i + 1} {i % 21 - 10}", limit: 10ms)
       wait(60ms)
       reply
     })
@@ -436,7 +437,7 @@ test "a trace shows the balance time, the effort and every intervention" {
 
     expect ann.ask("TRACE", "2") == "ERR no_run"
     expect log_in("bob").ask("TRACE", "1") == "ERR no_run"
-    expect Client { ..ann, socket: "bob" }.ask("TRACE", "1") == "ERR bad_key"
+    expect ann.stolen_by("bob").ask("TRACE", "1") == "ERR bad_key"
   })
 }
 
@@ -449,9 +450,8 @@ test "whatever fails, a run that was confirmed or shown stays as it was" {
     (stopped, shown) = simulate(() => (ann.ask("STOP", "1"), ann.ask("TRACE", "1")))
 
     wait(10s)
-    power_loss()
-    start([])
-    again = Client { socket: "later", key: log_in_from("later", "ann") }
+    restart(:power_cut)
+    again = log_in_from("later", "ann")
     later = again.ask("TRACE", "1")
     if stopped.starts_with("ENDED") {
       expect later.starts_with("PAGE")
@@ -475,8 +475,7 @@ test "a run is saved when it's stopped or its time is up, and survives a power c
     _ = ann.ask("START")
     _ = ann.ask("DRIVE", "2 1 0")
     wait(62s)
-    power_loss()
-    start([])
+    restart(:power_cut)
     expect ann.ask("DRIVE", "2 2 0") == "ERR bad_key"
     again = log_in("ann")
     expect again.ask("RUNS") == "SAVED first=1 last=2"
@@ -495,9 +494,7 @@ test "a controller that's told its time is up can list the run, even after a pow
     expect ann.ask("DRIVE", "1 2 0") == "ENDED run=1 why=time_up"
     expect ann.ask("RUNS") == "SAVED first=1 last=1"
 
-    power_loss()
-    start([])
-    expect log_in("ann").ask("RUNS") == "SAVED first=1 last=1"
+    expect log_in_after(:power_cut, "ann").ask("RUNS") == "SAVED first=1 last=1"
   })
 }
 
@@ -506,9 +503,9 @@ test "a delayed command's reply can't pass for that of a STOP which isn't saved"
     ann = log_in("ann")
     _ = ann.ask("START", "delay=200")
     set_disk_fault(:full)
-    expect send("ann", "DRIVE {ann.key} 1 1 0", limit: 1ms) == ""
+    expect ann.ask("DRIVE", "1 1 0", limit: 1ms) == ""
     expect ann.ask("STOP", "1") == "ERR not_saved"
-    expect send("ann", "") == "ERR not_saved"
+    expect ann.next_reply() == "ERR not_saved"
   })
 }
 
@@ -537,9 +534,7 @@ test "any reply that says a run is over means that it's on disk, however it ende
     }
 
     expect reply.starts_with(confirmation)
-    power_loss()
-    start([])
-    expect log_in("ann").ask("TRACE", "1").contains("summary why={why} ")
+    expect log_in_after(:power_cut, "ann").ask("TRACE", "1").contains("summary why={why} ")
   })
 }
 
@@ -594,7 +589,7 @@ test "a student's 201st run replaces their first" {
 
 test "STOPs and STARTs that cross save the run once, and don't lose the next" {
   with_server(() => {
-    clients = List.filled_by(4, i => Client { socket: "s{i}", key: log_in_from("s{i}", "ann") })
+    clients = log_in_many(4, "ann")
     _ = clients[0].ask("START")
     _ = clients[0].ask("DRIVE", "1 1 0")
     _ = simulate(only: [], () => tasks.map_index(4, i => {
@@ -638,9 +633,7 @@ test "an instructor sets a task once, and closes it for good" {
     expect ann.ask("TASK", "lab1") == lab1_open
 
     for _ in 0..2 { expect prof.ask("CLOSE", "lab1") == lab1_closed }
-    power_loss()
-    start([])
-    again = log_in("prof")
+    again = log_in_after(:power_cut, "prof")
     expect again.ask("ASSIGN", lab1) == lab1_closed
     expect again.ask("ASSIGN", "lab2 attempts=1")
       == "TERMS task=lab2 state=open attempts=1 delay=0 loss=0 knock=0"
@@ -666,7 +659,7 @@ test "a change to a task isn't shown until the disk takes it, and holds up no mo
       for _ in 0..2 { expect prof.ask(verb, rest) == "ERR not_saved" }
       expect prof.ask("ASSIGN", "lab1 attempts=3") == "ERR not_saved"
       expect ann.ask("TASK", "lab1") == "ERR not_saved"
-      expect send("ann", "DRIVE {ann.key} 1 1 0", limit: 1ms).starts_with("READING")
+      expect ann.ask("DRIVE", "1 1 0", limit: 1ms).starts_with("READING")
 
       set_disk_fault(:ok)
       wait(20s)
@@ -677,7 +670,7 @@ test "a change to a task isn't shown until the disk takes it, and holds up no mo
 
 test "of several terms that arrive together for one name, exactly one is set" {
   with_server(() => {
-    clients = List.filled_by(3, i => Client { socket: "s{i}", key: log_in_from("s{i}", "prof") })
+    clients = log_in_many(3, "prof")
     replies = simulate(
       only: [],
       () => tasks.map_index(3, i => clients[i].ask("ASSIGN", "lab1 attempts={i + 1}")),
@@ -692,9 +685,8 @@ test "whatever fails, a task that was confirmed as set or closed stays so" {
     prof = log_in("prof")
     (assigned, closed) = simulate(() => (prof.ask("ASSIGN", lab1), prof.ask("CLOSE", "lab1")))
 
-    power_loss()
-    start([])
-    later = Client { socket: "later", key: log_in_from("later", "ann") }.ask("TASK", "lab1")
+    restart(:power_cut)
+    later = log_in_from("later", "ann").ask("TASK", "lab1")
     if assigned.starts_with("TERMS") { expect later == lab1_open or later == lab1_closed }
     if closed == lab1_closed { expect later == lab1_closed }
   })
@@ -712,9 +704,7 @@ test "a run is an attempt if a command starts its clock, and STOP or its time en
     expect ann.summary(1).ends_with(" delay=0 loss=0")
 
     _ = ann.begin("quiz")
-    power_loss()
-    start([])
-    again = log_in("ann")
+    again = log_in_after(:power_cut, "ann")
     _ = again.ask("STOP", "{again.begin("quiz")}")
     expect again.summary(2).starts_with("summary why=stopped ms=0 ")
     expect again.summary(2).ends_with(" loss=0 task=quiz attempt=1")
@@ -789,9 +779,9 @@ test "a command that's still in the delay when its task closes begins no attempt
     ann = log_in("ann")
     _ = prof.ask("ASSIGN", "quiz attempts=1 delay=500")
     _ = ann.ask("START", "task=quiz")
-    expect send("ann", "DRIVE {ann.key} 1 1 0", limit: 1ms) == ""
+    expect ann.ask("DRIVE", "1 1 0", limit: 1ms) == ""
     expect field(prof.ask("CLOSE", "quiz"), "state") == "closed"
-    expect send("ann", "") == "ERR closed"
+    expect ann.next_reply() == "ERR closed"
     expect ann.ask("DRIVE", "1 {each(0, 2)} 0") == "ERR closed"
     _ = ann.ask("STOP", "1")
     expect ann.ask("DRIVE", "1 3 0") == "ENDED run=1 why=stopped"
@@ -807,7 +797,7 @@ test "while a CLOSE waits for the disk, no attempt begins, and one that's under 
     _ = bob.ask("START", "task=quiz")
     set_disk_fault(:full)
     expect prof.ask("CLOSE", "quiz") == "ERR not_saved"
-    expect send("ann", "DRIVE {ann.key} 1 2 0", limit: 1ms).starts_with("READING")
+    expect ann.ask("DRIVE", "1 2 0", limit: 1ms).starts_with("READING")
     expect bob.ask("DRIVE", "1 1 0") == "ERR not_saved"
     expect log_in("cy").ask("START", "task=quiz") == "ERR not_saved"
 
@@ -820,7 +810,7 @@ test "while a CLOSE waits for the disk, no attempt begins, and one that's under 
 test "requests from several sockets at once get no extra attempt" {
   with_server(() => {
     _ = log_in("prof").ask("ASSIGN", "quiz attempts=1")
-    clients = List.filled_by(4, i => Client { socket: "s{i}", key: log_in_from("s{i}", "ann") })
+    clients = log_in_many(4, "ann")
     _ = clients[0].begin("quiz")
     replies = simulate(only: [], () => tasks.map_index(4, i => {
       if i == 0 { clients[i].ask("STOP", "1") } else { clients[i].ask("START", "task=quiz") }
@@ -872,9 +862,8 @@ test "whatever fails, a mark that was shown stays, along with its trace and its 
     (stopped, shown) = simulate(() => (ann.ask("STOP", "1"), ann.ask("MARKS", "quiz")))
 
     wait(10s)
-    power_loss()
-    start([])
-    again = Client { socket: "later", key: log_in_from("later", "ann") }
+    restart(:power_cut)
+    again = log_in_from("later", "ann")
     later = again.ask("MARKS", "quiz")
     if shown.contains("used=1") { expect later == shown }
     if stopped == "ENDED run=1 why=stopped" { expect number(later, "used") == 1 }
@@ -975,9 +964,7 @@ test "a task from start to finish" {
 
     // A shutdown costs no attempt.
     expect ann.begin("lab1") == 3
-    send_sigterm()
-    start([])
-    (prof, ann) = (log_in("prof"), log_in("ann"))
+    (prof, ann) = (log_in_after(:shutdown, "prof"), log_in("ann"))
     expect field(ann.summary(3), "why") == "shutdown" and ann.summary(3).ends_with(" knock=800")
     expect number(ann.ask("MARKS", "lab1"), "used") == 1
     expect ann.begin("lab1") == 4
@@ -1002,9 +989,7 @@ test "a task from start to finish" {
       _ = ann.ask("STOP", "{run}")
     }
 
-    kill()
-    start([])
-    (prof, ann) = (log_in("prof"), log_in("ann"))
+    (prof, ann) = (log_in_after(:crash, "prof"), log_in("ann"))
     expect ann.ask("RUNS") == "SAVED first=5 last=204" and ann.ask("TRACE", "3") == "ERR no_run"
     expect ann.trace(2) == first and prof.all_lines("REVIEW", "ann 2") == first
     expect ann.trace(4) == second and prof.all_lines("REVIEW", "ann 4") == second
@@ -1025,8 +1010,7 @@ test "a task from start to finish" {
         expect log_in(name).ask("START", "task=lab1") == "ERR closed"
       }
 
-      send_sigterm()
-      start([])
+      restart(:shutdown)
     }
 
     expect log_in("prof").ask("ASSIGN", lab1) == lab1_closed
@@ -1111,9 +1095,7 @@ test "runs and a task that start off center, or rolling" {
     }
 
     // An attempt begins on those terms, even after a restart.
-    send_sigterm()
-    start([])
-    ann = log_in("ann")
+    ann = log_in_after(:shutdown, "ann")
     expect ann.ask("TASK", "lab2") == terms and ann.trace(2) == rolling
     expect ann.ask("START", "task=lab2")
       == "STARTED run=7 delay=0 loss=0 knock=800 position=-900 speed=300 task=lab2"
@@ -1181,7 +1163,7 @@ test "the server stops promptly when it's told to, and saves the runs in progres
     ann = log_in("ann")
     _ = ann.ask("START", "delay=500")
     _ = ann.ask("DRIVE", "1 1 0")
-    _ = send("ann", "DRIVE {ann.key} 1 2 0", limit: 1ms)
+    _ = ann.ask("DRIVE", "1 2 0", limit: 1ms)
     since = checkpoint()
     send_sigterm()
     expect since.exit_codes() == [0] and checkpoint().at - since.at < 1000
@@ -1200,8 +1182,7 @@ test "a shutdown saves the time since each run's last command" {
       wait(1s)
     }
 
-    send_sigterm()
-    start([])
+    restart(:shutdown)
     for (student, ms) in [("ann", 2000), ("bob", 1000)] {
       summary = log_in(student).trace(1)[0]
       expect summary.starts_with("summary why=shutdown ms={ms} ")
@@ -1229,9 +1210,7 @@ test "after a restart, STOP and DRIVE tell how my latest run ended, until I set 
     }
 
     _ = bob.ask("STOP", "1")
-    send_sigterm()
-    start([])
-    (bob, ann) = (log_in("bob"), log_in("ann"))
+    (bob, ann) = (log_in_after(:shutdown, "bob"), log_in("ann"))
     for (verb, rest) in [("STOP", "1"), ("DRIVE", "1 2 0")] {
       expect bob.ask(verb, rest) == "ENDED run=1 why=stopped"
       expect ann.ask(verb, rest) == "ENDED run=1 why=shutdown"
@@ -1251,9 +1230,7 @@ test "after a restart, a DRIVE still crosses its run's link, and a START can ove
     _ = ann.begin("quiz")
     _ = log_in("prof").ask("CLOSE", "quiz")
     wait(1m)
-    send_sigterm()
-    start([])
-    (ann, bob) = (log_in("ann"), log_in("bob"))
+    (ann, bob) = (log_in_after(:shutdown, "ann"), log_in("bob"))
     expect bob.ask("DRIVE", "1 1 0") == "" and bob.ask("STOP", "1") == "ENDED run=1 why=shutdown"
 
     [direct, delayed] = [("STOP", "1"), ("DRIVE", "1 0 0")].map(((verb, rest)) => {
@@ -1264,9 +1241,9 @@ test "after a restart, a DRIVE still crosses its run's link, and a START can ove
 
     expect delayed - direct == 400ms
 
-    expect send("ann", "DRIVE {ann.key} 1 2 0", limit: 1ms) == ""
+    expect ann.ask("DRIVE", "1 2 0", limit: 1ms) == ""
     expect ann.ask("START") == "STARTED run=2 delay=0 loss=0"
-    expect send("ann", "") == "ERR no_run"
+    expect ann.next_reply() == "ERR no_run"
   })
 }
 
@@ -1280,9 +1257,7 @@ test "an ending that's first told after a crash survives a power cut" {
     set_disk_fault(:ok)
     start([])
     expect log_in("ann").ask("STOP", "1") == "ENDED run=1 why=stopped"
-    power_loss()
-    start([])
-    expect log_in("ann").ask("STOP", "1") == "ENDED run=1 why=stopped"
+    expect log_in_after(:power_cut, "ann").ask("STOP", "1") == "ENDED run=1 why=stopped"
   })
 }
 
@@ -1295,9 +1270,7 @@ test "after a crash, my latest run is the last one that was saved" {
       if run < 3 { _ = bob.ask("STOP", "{run}") }
     }
 
-    kill()
-    start([])
-    bob = log_in("bob")
+    bob = log_in_after(:crash, "bob")
     expect bob.ask("STOP", "2") == "ENDED run=2 why=stopped"
     for run in [1, 3] { expect bob.ask("STOP", "{run}") == "ERR no_run" }
   })
@@ -1425,7 +1398,7 @@ fn play(steps: [Step]) {
       :stop(student, offset) => models[Int(student)].stop(offset)
       :steal_key(thief) => {
         owner = models[1 - Int(thief)]
-        stolen = Client { ..owner.client, socket: thief.name }
+        stolen = owner.client.stolen_by(thief.name)
         latest = max(owner.runs.size, 1)
         for (verb, rest) in [
           ("START", ""),
@@ -1446,16 +1419,14 @@ fn play(steps: [Step]) {
         }
       }
       :restart => {
-        send_sigterm()
-        start([])
+        restart(:shutdown)
         for edit model in models {
           model.end_latest("shutdown")
           model.come_back()
         }
       }
       :cut_power => {
-        power_loss()
-        start([])
+        restart(:power_cut)
         for edit model in models { model.come_back() }
       }
     }
@@ -1499,34 +1470,34 @@ test "students whose runs start and stop together each get their own trace" {
 type Person = ann | bob | prof
 
 // Each task has a delay and a start of its own, so a summary shows whose terms a run was on.
-table Job | attempts: Int | delay: Int | position: Int | launch: Str {
-  quiz    | 1             | 2          | 0             | ""
-  exam    | 2             | 4          | -300          | " position=-300 speed=40"
+table Task | attempts: Int | delay: Int | position: Int | launch: Str {
+  quiz     | 1             | 2          | 0             | ""
+  exam     | 2             | 4          | -300          | " position=-300 speed=40"
 }
 
 type GradingStep =
-  | assign(Person, Job)
-  | close(Person, Job)
-  | start_run(Person, Job?)
+  | assign(Person, Task)
+  | close(Person, Task)
+  | start_run(Person, Task?)
   | drive(Person)
   | peek(Person)
   | stop(Person)
-  | whole_run(Person, Job)
-  | close_and_drive(Job)
+  | whole_run(Person, Task)
+  | close_and_drive(Task)
   | let_time_run_out
   | restart
   | cut_power
 
 type GradingSteps = List<GradingStep> where it.size <= 20
 
-data GradedRun { job: Job?, has_begun: Bool = false, why: Text? = none }
+data GradedRun { task: Task?, has_begun: Bool = false, why: Text? = none }
 
-fn GradedRun.is_attempt_at(self, job: Job) -> Bool {
-  @job == job and @has_begun and (@why == "stopped" or @why == "time_up")
+fn GradedRun.is_attempt_at(self, task: Task) -> Bool {
+  @task == task and @has_begun and (@why == "stopped" or @why == "time_up")
 }
 
 // A course by README.md. `clients` and `runs` have an item for each Person.
-type Course { clients: List<Client>, runs: List<List<GradedRun>>, is_open: Map<Job, Bool> = Map() }
+type Course { clients: List<Client>, runs: List<List<GradedRun>>, is_open: Map<Task, Bool> = Map() }
 
 fn log_everyone_in() -> List<Client> { Person.all.map(person => log_in(person.name)) }
 
@@ -1540,47 +1511,48 @@ fn Course.current(self, person: Person) -> GradedRun? {
   if run.why is none { run } else { none }
 }
 
-fn Course.assign(edit self, person: Person, job: Job) {
-  reply = @ask(person, "ASSIGN", "{job.name} attempts={job.attempts} delay={job.delay}{job.launch}")
+fn Course.assign(edit self, person: Person, task: Task) {
+  reply =
+    @ask(person, "ASSIGN", "{task.name} attempts={task.attempts} delay={task.delay}{task.launch}")
   if person is not :prof {
     expect reply == "ERR forbidden"
     return
   }
 
-  expect field(reply, "state") == if @is_open.get_or_insert(job, true) { "open" } else { "closed" }
+  expect field(reply, "state") == if @is_open.get_or_insert(task, true) { "open" } else { "closed" }
 }
 
-fn Course.close(edit self, person: Person, job: Job) {
-  reply = @ask(person, "CLOSE", job.name)
+fn Course.close(edit self, person: Person, task: Task) {
+  reply = @ask(person, "CLOSE", task.name)
   if person is not :prof {
     expect reply == "ERR forbidden"
-  } else if not @is_open.has(job) {
+  } else if not @is_open.has(task) {
     expect reply == "ERR no_task"
   } else {
     expect field(reply, "state") == "closed"
-    @is_open[job] = false
+    @is_open[task] = false
   }
 }
 
-fn Course.refusal(self, person: Person, job: Job) -> Text? {
-  if not (@is_open.get(job) else return "ERR no_task") { return "ERR closed" }
-  used = @runs[Int(person)].count(run => run.is_attempt_at(job))
-  if used == job.attempts { "ERR no_attempts" } else { none }
+fn Course.refusal(self, person: Person, task: Task) -> Text? {
+  if not (@is_open.get(task) else return "ERR no_task") { return "ERR closed" }
+  used = @runs[Int(person)].count(run => run.is_attempt_at(task))
+  if used == task.attempts { "ERR no_attempts" } else { none }
 }
 
-fn Course.start_run(edit self, person: Person, job: Job?) {
-  option = if job is some(it) { " task={it.name}" } else { "" }
+fn Course.start_run(edit self, person: Person, task: Task?) {
+  option = if task is some(it) { " task={it.name}" } else { "" }
   reply = @ask(person, "START", option)
-  if job is some(it) and @refusal(person, it) is some(refusal) {
+  if task is some(it) and @refusal(person, it) is some(refusal) {
     expect reply == refusal
     return
   }
 
-  if @current(person) is none { @runs[Int(person)].push(GradedRun { job }) }
+  if @current(person) is none { @runs[Int(person)].push(GradedRun { task }) }
   latest = @runs[Int(person)].size
-  if @current(person) == (GradedRun { job }) {
+  if @current(person) == (GradedRun { task }) {
     expect reply
-      == "STARTED run={latest} delay={job?.delay else 0} loss=0{job?.launch else ""}{option}"
+      == "STARTED run={latest} delay={task?.delay else 0} loss=0{task?.launch else ""}{option}"
   } else {
     expect reply == "BUSY run={latest}"
   }
@@ -1590,14 +1562,14 @@ fn Course.drive(edit self, person: Person, sequence: Int = 1) {
   run = @current(person) else return
   latest = @runs[Int(person)].size
   reply = @ask(person, "DRIVE", "{latest} {sequence} 0")
-  if not run.has_begun and run.job is some(job) and @is_open.get(job) == false {
+  if not run.has_begun and run.task is some(task) and @is_open.get(task) == false {
     expect reply == "ERR closed"
-  } else if not run.has_begun and run.job is not none and sequence == 0 {
+  } else if not run.has_begun and run.task is not none and sequence == 0 {
     expect reply == "ERR not_begun"
   } else {
     expect reply.starts_with("READING run={latest} ")
     if not run.has_begun {
-      expect number(reply, "position") == (run.job?.position else 0)
+      expect number(reply, "position") == (run.task?.position else 0)
     }
 
     if sequence > 0 { @runs[Int(person)][latest - 1].has_begun = true }
@@ -1613,20 +1585,20 @@ fn Course.stop(edit self, person: Person) {
 
 fn Course.perform(edit self, step: GradingStep) {
   match step {
-    :assign(person, job) => @assign(person, job)
-    :close(person, job) => @close(person, job)
-    :start_run(person, job) => @start_run(person, job)
+    :assign(person, task) => @assign(person, task)
+    :close(person, task) => @close(person, task)
+    :start_run(person, task) => @start_run(person, task)
     :drive(person) => @drive(person)
     :peek(person) => @drive(person, sequence: 0)
     :stop(person) => @stop(person)
-    :whole_run(person, job) => {
-      @start_run(person, job)
+    :whole_run(person, task) => {
+      @start_run(person, task)
       @drive(person)
       wait(700ms)
       @stop(person)
     }
-    :close_and_drive(job) => {
-      @close(:prof, job)
+    :close_and_drive(task) => {
+      @close(:prof, task)
       for person in Person.all { @drive(person) }
     }
     :let_time_run_out => {
@@ -1638,8 +1610,7 @@ fn Course.perform(edit self, step: GradingStep) {
       }
     }
     :restart | :cut_power => {
-      if step is :restart { send_sigterm() } else { power_loss() }
-      start([])
+      restart(if step is :restart { :shutdown } else { :power_cut })
       @clients = log_everyone_in()
       for edit runs in @runs {
         if step is :cut_power { runs.retain(run => run.why is not none) }
@@ -1652,14 +1623,14 @@ fn Course.perform(edit self, step: GradingStep) {
 }
 
 // Checks each of the person's runs at this task, and works out their mark from the traces.
-fn Course.check_attempts(self, person: Person, job: Job) -> Text {
+fn Course.check_attempts(self, person: Person, task: Task) -> Text {
   var used = 0, best = 0, best_run = 0
   for index, run in @runs[Int(person)] {
-    if not run.is_attempt_at(job) { continue }
+    if not run.is_attempt_at(task) { continue }
     used += 1
     page = @ask(person, "TRACE", "{index + 1}")
     expect page.lines()[1]
-      .ends_with(" delay={job.delay} loss=0{job.launch} task={job.name} attempt={used}")
+      .ends_with(" delay={task.delay} loss=0{task.launch} task={task.name} attempt={used}")
     expect @ask(:prof, "REVIEW", "{person.name} {index + 1}") == page
     if used == 1 or number(page, "balance_ms") > best {
       (best, best_run) = (number(page, "balance_ms"), index + 1)
@@ -1670,18 +1641,18 @@ fn Course.check_attempts(self, person: Person, job: Job) -> Text {
 }
 
 fn Course.check(self) {
-  for job, _ in @is_open {
+  for task, _ in @is_open {
     [ann, bob, _] =
-      Person.all.map(person => @check_attempts(person, job))[..] else panic("there are three")
-    expect @ask(:ann, "MARKS", job.name).lines()[1..].join("\n") == ann
-    expect @ask(:bob, "MARKS", job.name).lines()[1..].join("\n") == bob
-    expect @ask(:prof, "MARKS", job.name).lines()[1..].join("\n")
+      Person.all.map(person => @check_attempts(person, task))[..] else panic("there are three")
+    expect @ask(:ann, "MARKS", task.name).lines()[1..].join("\n") == ann
+    expect @ask(:bob, "MARKS", task.name).lines()[1..].join("\n") == bob
+    expect @ask(:prof, "MARKS", task.name).lines()[1..].join("\n")
       == "{ann}\n{bob}\nmark cy used=0 best=0 run=0"
   }
 
   for person in Person.all {
     for index, run in @runs[Int(person)] {
-      if Job.all.any(job => run.is_attempt_at(job)) { continue }
+      if Task.all.any(task => run.is_attempt_at(task)) { continue }
       expect not @ask(person, "TRACE", "{index + 1}").contains("task=")
       expect @ask(:prof, "REVIEW", "{person.name} {index + 1}") == "ERR no_run"
     }
@@ -1719,13 +1690,13 @@ test "attempts and marks are as README.md says, whatever is sent" (
 type Progress = waiting | stopped_waiting | under_way | stopped | out_of_time
 type DiskState = healthy | full | failing | stalled
 
-data LatestRun { job: Job?, progress: Progress }
+data LatestRun { task: Task?, progress: Progress }
 
 // Brings each person's first run as far as it says. The disk is as given before any of them ends,
 // and a run whose time is up has only just got there, in silence.
 fn set_scene(clients: [Client], runs: [LatestRun], disk: DiskState) {
   for i, run in runs {
-    _ = clients[i].ask("START", if run.job is some(job) { "task={job.name}" } else { "" })
+    _ = clients[i].ask("START", if run.task is some(task) { "task={task.name}" } else { "" })
     if run.progress is :out_of_time { _ = clients[i].ask("DRIVE", "1 1 0") }
   }
 
@@ -1756,8 +1727,8 @@ test "a sheet counts every attempt that has ended, and only an unsaved one of it
 ) {
   with_server(() => {
     clients = log_everyone_in()
-    for job in Job.all {
-      _ = clients[Int(Person.prof)].ask("ASSIGN", "{job.name} attempts=1")
+    for task in Task.all {
+      _ = clients[Int(Person.prof)].ask("ASSIGN", "{task.name} attempts=1")
     }
 
     // The runs' minute ends between two of the saver's looks, and well after the server's own first
@@ -1767,14 +1738,14 @@ test "a sheet counts every attempt that has ended, and only an unsaved one of it
 
     for asker in Person.all {
       names: List<Text> = if asker is :prof { ["ann", "bob", "cy"] } else { [asker.name] }
-      for job in Job.all {
+      for task in Task.all {
         used = names.map(name => {
           run = runs[Int(Person.from_name(name) else return 0)]
-          if run.job == job and run.progress is :stopped | :out_of_time { 1 } else { 0 }
+          if run.task == task and run.progress is :stopped | :out_of_time { 1 } else { 0 }
         })
 
         for from in [0, names.size] {
-          reply = clients[Int(asker)].ask("MARKS", "{job.name} {from}")
+          reply = clients[Int(asker)].ask("MARKS", "{task.name} {from}")
           if disk is not :healthy and used.has(1) {
             expect reply == "ERR not_saved"
           } else {

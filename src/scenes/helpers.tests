@@ -22,6 +22,20 @@ pub fn with_server(scene: fn()) {
   )
 }
 
+pub type Outage = shutdown | crash | power_cut
+
+// Stops the server in that way, and starts it again on the same disk. Every key is then out of
+// date.
+pub fn restart(outage: Outage) {
+  match outage {
+    :shutdown => send_sigterm()
+    :crash => kill()
+    :power_cut => power_loss()
+  }
+
+  start([])
+}
+
 // Starts the server again on this roster, and returns its exit code if it refused to run.
 pub fn start_with_roster(text: Str) -> Int? {
   send_sigterm()
@@ -40,16 +54,35 @@ pub fn send(socket: Str, text: Str, limit: Duration = 2s) -> Text {
 }
 
 // Someone who has logged in from the named socket.
-pub data Client { socket: Text, key: Text }
+pub type Client { socket: Text, pub readonly key: Text }
 
-pub fn log_in_from(socket: Str, name: Str) -> Text {
+// Logs in from a socket that has the person's own name.
+pub fn log_in(name: Str) -> Client { log_in_from(name, name) }
+
+pub fn log_in_from(socket: Str, name: Str) -> Client {
   reply = send(socket, "LOGIN {token_of(name)}\n")
-  reply.strip_prefix("WELCOME ") else panic("LOGIN got {reply}")
+  Client { socket, key: reply.strip_prefix("WELCOME ") else panic("LOGIN got {reply}") }
 }
 
-pub fn log_in(name: Str) -> Client { Client { socket: name, key: log_in_from(name, name) } }
+// Logs one person in from several sockets, so that their requests can race.
+pub fn log_in_many(count: Size, name: Str) -> List<Client> {
+  List.filled_by(count, i => log_in_from("{name}-{i}", name))
+}
 
-pub fn Client.ask(self, verb: Str, rest: Str = "") -> Text { send(@socket, "{verb} {@key} {rest}") }
+pub fn log_in_after(outage: Outage, name: Str) -> Client {
+  restart(outage)
+  log_in(name)
+}
+
+// The same key, sent from a socket that it wasn't given to.
+pub fn Client.stolen_by(self, socket: Str) -> Client { Client { ..self, socket } }
+
+// Returns "" if no reply comes within the limit. One that's merely late is left for `next_reply`.
+pub fn Client.ask(self, verb: Str, rest: Str = "", limit: Duration = 2s) -> Text {
+  send(@socket, "{verb} {@key} {rest}", limit)
+}
+
+pub fn Client.next_reply(self) -> Text { send(@socket, "") }
 
 // Starts a run on the task, sends it one command, and returns its number.
 pub fn Client.begin(self, task: Str) -> Int {

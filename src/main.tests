@@ -929,12 +929,10 @@ test "an instructor reviews saved attempts, and can't reach any other run" {
   })
 }
 
-test "a task from start to finish" {
+test "a run on a task that gets no command is practice" {
   with_server(() => {
-    var prof = log_in("prof"), ann = log_in("ann")
+    (prof, ann) = (log_in("prof"), log_in("ann"))
     _ = prof.ask("ASSIGN", lab1)
-
-    // A run with no command is practice.
     for _ in 0..2 {
       expect ann.ask("START", "task=lab1") == "STARTED run=1 delay=40 loss=0 knock=800 task=lab1"
     }
@@ -947,57 +945,90 @@ test "a task from start to finish" {
       == "SHEET task=lab1 from=0 next=1 lines=1\nmark ann used=0 best=0 run=0"
     expect prof.ask("REVIEW", "ann 1") == "ERR no_run"
 
-    // The first attempt.
-    expect ann.begin("lab1") == 2
-    wait(11s)
-    _ = ann.ask("STOP", "2")
-    first = ann.trace(2)
-    expect first[0].ends_with(" delay=40 loss=0 knock=800 task=lab1 attempt=1")
-    expect first[1].starts_with("knock t=5000 ") and first[2].starts_with("knock t=10000 ")
-    expect first[1..3].all(line => number(line, "spin").abs() == 800)
-    expect first[3..].all(line => line.words().list() is ["sample", _, "0", _, _, _])
+    expect ann.make_attempt("lab1") == 2
+    expect ann.summary(2).ends_with(" task=lab1 attempt=1")
+  })
+}
+
+test "an attempt has its task's delay and knocks" {
+  with_server(() => {
+    _ = log_in("prof").ask("ASSIGN", lab1)
+    ann = log_in("ann")
+    lines = ann.trace(ann.make_attempt("lab1", 11s))
+    expect lines[0].ends_with(" delay=40 loss=0 knock=800 task=lab1 attempt=1")
+    expect lines[1].starts_with("knock t=5000 ") and lines[2].starts_with("knock t=10000 ")
+    expect lines[1..3].all(line => number(line, "spin").abs() == 800)
+    expect lines[3..].all(line => line.words().list() is ["sample", _, "0", _, _, _])
+  })
+}
+
+test "an instructor gets the same pages of an attempt as its student, and a classmate gets none" {
+  with_server(() => {
+    (prof, ann) = (log_in("prof"), log_in("ann"))
+    _ = prof.ask("ASSIGN", lab1)
+    _ = ann.make_attempt("lab1", 11s)
     for from in ["", "29", "999"] {
-      expect prof.ask("REVIEW", "ann 2 {from}") == ann.ask("TRACE", "2 {from}")
+      expect prof.ask("REVIEW", "ann 1 {from}") == ann.ask("TRACE", "1 {from}")
     }
 
-    expect log_in("bob").ask("REVIEW", "ann 2") == "ERR forbidden"
+    expect log_in("bob").ask("REVIEW", "ann 1") == "ERR forbidden"
+  })
+}
 
-    // A shutdown costs no attempt.
-    expect ann.begin("lab1") == 3
-    (prof, ann) = (log_in_after(:shutdown, "prof"), log_in("ann"))
-    expect field(ann.summary(3), "why") == "shutdown" and ann.summary(3).ends_with(" knock=800")
+test "a shutdown costs no attempt" {
+  with_server(() => {
+    _ = log_in("prof").ask("ASSIGN", lab1)
+    var ann = log_in("ann")
+    _ = ann.make_attempt("lab1")
+    expect ann.begin("lab1") == 2
+
+    ann = log_in_after(:shutdown, "ann")
+    expect field(ann.summary(2), "why") == "shutdown" and ann.summary(2).ends_with(" knock=800")
     expect number(ann.ask("MARKS", "lab1"), "used") == 1
-    expect ann.begin("lab1") == 4
-    wait(3s)
-    _ = ann.ask("STOP", "4")
-    second = ann.trace(4)
-    expect second[0].ends_with(" task=lab1 attempt=2")
+    expect ann.make_attempt("lab1") == 3
+    expect ann.summary(3).ends_with(" task=lab1 attempt=2")
     expect ann.ask("START", "task=lab1") == "ERR no_attempts"
+  })
+}
+
+test "attempts and their mark outlast 200 practice runs and a crash" {
+  with_server(() => {
+    var prof = log_in("prof"), ann = log_in("ann")
+    _ = prof.ask("ASSIGN", lab1)
+
+    // Runs 1 and 3 are attempts, and the shutdown turns run 2 into practice.
+    first = ann.trace(ann.make_attempt("lab1", 11s))
+    _ = ann.begin("lab1")
+    (prof, ann) = (log_in_after(:shutdown, "prof"), log_in("ann"))
+    second = ann.trace(ann.make_attempt("lab1", 3s))
     (one, two) = (number(first[0], "balance_ms"), number(second[0], "balance_ms"))
     sheet = """
       SHEET task=lab1 from=0 next=3 lines=3
-      mark ann used=2 best={max(one, two)} run={if one >= two { 2 } else { 4 }}
+      mark ann used=2 best={max(one, two)} run={if one >= two { 1 } else { 3 }}
       mark bob used=0 best=0 run=0
       mark cy used=0 best=0 run=0
       """
     expect prof.ask("MARKS", "lab1") == sheet
 
-    // The attempts outlast 200 practice runs and a crash.
-    for run in 5..=204 {
+    for run in 4..=203 {
       wait(10ms)
       expect ann.ask("START") == "STARTED run={run} delay=0 loss=0"
       _ = ann.ask("STOP", "{run}")
     }
 
     (prof, ann) = (log_in_after(:crash, "prof"), log_in("ann"))
-    expect ann.ask("RUNS") == "SAVED first=5 last=204" and ann.ask("TRACE", "3") == "ERR no_run"
-    expect ann.trace(2) == first and prof.all_lines("REVIEW", "ann 2") == first
-    expect ann.trace(4) == second and prof.all_lines("REVIEW", "ann 4") == second
+    expect ann.ask("RUNS") == "SAVED first=4 last=203" and ann.ask("TRACE", "2") == "ERR no_run"
+    expect ann.trace(1) == first and prof.all_lines("REVIEW", "ann 1") == first
+    expect ann.trace(3) == second and prof.all_lines("REVIEW", "ann 3") == second
     expect prof.ask("MARKS", "lab1") == sheet
     expect ann.ask("START", "task=lab1") == "ERR no_attempts"
+  })
+}
 
-    // At CLOSE, an attempt that's under way counts, and a run that's waiting can't begin.
-    (bob, cy) = (log_in("bob"), log_in("cy"))
+test "at CLOSE, an attempt that's under way counts, and a run that's waiting can't begin" {
+  with_server(() => {
+    (prof, bob, cy) = (log_in("prof"), log_in("bob"), log_in("cy"))
+    _ = prof.ask("ASSIGN", lab1)
     _ = bob.begin("lab1")
     _ = cy.ask("START", "task=lab1")
     expect prof.ask("CLOSE", "lab1") == lab1_closed
@@ -1005,6 +1036,15 @@ test "a task from start to finish" {
     expect cy.ask("DRIVE", "1 1 0") == "ERR closed"
     for client in [bob, cy] { _ = client.ask("STOP", "1") }
     expect [bob, cy].map(client => number(client.ask("MARKS", "lab1"), "used")) == [1, 0]
+  })
+}
+
+test "a task stays closed across restarts, however many attempts I have left" {
+  with_server(() => {
+    prof = log_in("prof")
+    _ = prof.ask("ASSIGN", lab1)
+    for name in ["ann", "ann", "bob"] { _ = log_in(name).make_attempt("lab1") }
+    _ = prof.ask("CLOSE", "lab1")
     for _ in 0..2 {
       for name in ["ann", "bob", "cy"] {
         expect log_in(name).ask("START", "task=lab1") == "ERR closed"
@@ -1035,11 +1075,9 @@ fn positions(lines: [Text]) -> Map<Int, Int> {
   }))
 }
 
-test "runs and a task that start off center, or rolling" {
+test "a START is only a repeat if it has the same position and speed" {
   with_server(() => {
-    var ann = log_in("ann")
-
-    // Off center.
+    ann = log_in("ann")
     for options in ["position=-600", "speed=0 position=-600"] {
       expect ann.ask("START", options) == "STARTED run=1 delay=0 loss=0 position=-600"
     }
@@ -1048,62 +1086,108 @@ test "runs and a task that start off center, or rolling" {
       expect ann.ask("START", options) == "BUSY run=1"
     }
 
+    expect number(ann.ask("DRIVE", "1 1 0"), "position") == -600
+  })
+}
+
+test "a cart that starts off center stays there, and is measured from the middle" {
+  with_server(() => {
+    ann = log_in("ann")
+    _ = ann.ask("START", "position=-600")
     expect ann.ask("DRIVE", "1 1 0").contains(" command=applied t=0 position=-600 ")
     wait(1s)
     _ = ann.ask("STOP", "1")
-    still = ann.trace(1)
-    expect still[0].ends_with(" delay=0 loss=0 position=-600")
-    expect positions(still).values() == List.filled(20, -600)
+    lines = ann.trace(1)
+    expect lines[0].ends_with(" delay=0 loss=0 position=-600")
+    expect positions(lines).values() == List.filled(20, -600)
+  })
+}
 
-    // It only rolls from the first command, and that costs nothing.
+test "a cart only rolls from the first command, and that costs no effort" {
+  with_server(() => {
+    ann = log_in("ann")
     expect ann.ask("START", "speed=500 position=200")
-      == "STARTED run=2 delay=0 loss=0 position=200 speed=500"
+      == "STARTED run=1 delay=0 loss=0 position=200 speed=500"
     wait(2s)
-    expect ann.ask("DRIVE", "2 1 0").contains(" command=applied t=0 position=200 ")
+    expect ann.ask("DRIVE", "1 1 0").contains(" command=applied t=0 position=200 ")
     wait(1100ms)
-    _ = ann.ask("STOP", "2")
-    rolling = ann.trace(2)
-    expect [50, 500, 1000].map(time => positions(rolling)[time]) == [225, 450, 700]
-    expect number(rolling[0], "effort") == 0
+    _ = ann.ask("STOP", "1")
+    lines = ann.trace(1)
+    expect [50, 500, 1000].map(time => positions(lines)[time]) == [225, 450, 700]
+    expect number(lines[0], "effort") == 0
+  })
+}
 
-    // A push adds to the speed.
-    expect ann.ask("START", "speed=-1000") == "STARTED run=3 delay=0 loss=0 speed=-1000"
-    turning = positions(ann.push_once(3, 2000, 1100ms))
+test "a push adds to the speed that the cart starts with" {
+  with_server(() => {
+    ann = log_in("ann")
+    expect ann.ask("START", "speed=-1000") == "STARTED run=1 delay=0 loss=0 speed=-1000"
+    turning = positions(ann.push_once(1, 2000, 1100ms))
     expect [50, 500, 1000].map(time => turning[time]) == [-45, -245, 10]
+  })
+}
 
-    // The ends of the ranges.
+test "a position and a speed may be at the ends of their ranges, and 0 isn't mentioned" {
+  with_server(() => {
+    ann = log_in("ann")
     for wrong in ["position=1201", "speed=-3001", "position=1.5", "speed=5 speed=5"] {
       expect ann.ask("START", wrong) == "ERR syntax"
     }
 
     for (run, options, shown) in [
-      (4, "position=1200", " position=1200"),
-      (5, "speed=-3000", " speed=-3000"),
-      (6, "position=0 speed=0", ""),
+      (1, "position=1200", " position=1200"),
+      (2, "speed=-3000", " speed=-3000"),
+      (3, "position=0 speed=0", ""),
     ] {
       expect ann.ask("START", options) == "STARTED run={run} delay=0 loss=0{shown}"
       expect ann.ask("STOP", "{run}") == "ENDED run={run} why=stopped"
     }
+  })
+}
 
-    // They're part of a task's terms.
-    prof = log_in("prof")
-    terms = "TERMS task=lab2 state=open attempts=1 delay=0 loss=0 knock=800 position=-900 speed=300"
-    expect prof.ask("ASSIGN", "lab2 speed=300 attempts=1 position=-900 knock=800") == terms
+test "a saved run keeps its position and speed across a restart" {
+  with_server(() => {
+    ann = log_in("ann")
+    _ = ann.ask("START", "speed=500 position=200")
+    lines = ann.push_once(1, 0, 1100ms)
+    expect log_in_after(:shutdown, "ann").trace(1) == lines
+  })
+}
+
+const lab2 = "lab2 speed=300 attempts=1 position=-900 knock=800"
+
+const lab2_open =
+  "TERMS task=lab2 state=open attempts=1 delay=0 loss=0 knock=800 position=-900 speed=300"
+
+test "a position and a speed are part of a task's terms, which a START can't add to" {
+  with_server(() => {
+    (prof, ann) = (log_in("prof"), log_in("ann"))
+    expect prof.ask("ASSIGN", lab2) == lab2_open
     expect prof.ask("ASSIGN", "lab2 attempts=1 position=-900 knock=800") == "ERR taken"
     for wrong in ["task=lab2 position=-900", "speed=0 task=lab2"] {
       expect ann.ask("START", wrong) == "ERR syntax"
     }
 
-    // An attempt begins on those terms, even after a restart.
+    expect ann.ask("TASK", "lab2") == lab2_open
+  })
+}
+
+test "an attempt begins at its task's position and speed, even after a restart" {
+  with_server(() => {
+    _ = log_in("prof").ask("ASSIGN", lab2)
+    var ann = log_in("ann")
+    _ = ann.ask("START", "position=200")
+    _ = ann.ask("STOP", "1")
+
     ann = log_in_after(:shutdown, "ann")
-    expect ann.ask("TASK", "lab2") == terms and ann.trace(2) == rolling
+    expect ann.ask("TASK", "lab2") == lab2_open
     expect ann.ask("START", "task=lab2")
-      == "STARTED run=7 delay=0 loss=0 knock=800 position=-900 speed=300 task=lab2"
-    attempt = ann.push_once(7, 0, 1100ms)
-    expect positions(attempt)[1000] == -600
-    expect attempt[0].ends_with(" knock=800 position=-900 speed=300 task=lab2 attempt=1")
+      == "STARTED run=2 delay=0 loss=0 knock=800 position=-900 speed=300 task=lab2"
+    lines = ann.push_once(2, 0, 1100ms)
+    expect positions(lines)[1000] == -600
+    expect lines[0].ends_with(" knock=800 position=-900 speed=300 task=lab2 attempt=1")
     marks = ann.ask("MARKS", "lab2")
-    expect number(marks, "used") == 1 and number(marks, "run") == 7
+    expect number(marks, "used") == 1 and number(marks, "run") == 2
   })
 }
 

@@ -91,6 +91,14 @@ pub fn Client.begin(self, task: Str) -> Int {
   run
 }
 
+// The same, but stops the run after `length`.
+pub fn Client.make_attempt(self, task: Str, length: Duration = 100ms) -> Int {
+  run = @begin(task)
+  wait(length)
+  expect @ask("STOP", "{run}") == "ENDED run={run} why=stopped"
+  run
+}
+
 pub fn Client.summary(self, run: Int) -> Text { @ask("TRACE", "{run}").lines()[1] }
 
 // Fetches every page of a trace, and returns its lines.

@@ -1,275 +1,13 @@
 // These tests run the real main on a simulated network and clock.
 import tasks
-import server/scenarios {
-  checkpoint, kill, power_loss, send_sigterm, set_disk_fault, start, udp_connect_to, wait,
-  write_bytes,
-}
+import server/scenarios { checkpoint, kill, send_sigterm, set_disk_fault, start, wait }
 import ./cart
 import ./scenes/helpers {
-  Client, field, log_in, log_in_after, log_in_from, log_in_many, number, restart, send,
-  start_with_roster, token_of, with_server,
+  Client, field, lab1, lab1_closed, lab1_open, log_in, log_in_after, log_in_from, log_in_many,
+  number, restart, start_with_roster, token_of, with_server,
 }
 
 with scenarios
-
-// ## The roster
-
-test "a roster that gives two students one name is refused, and the log says which" {
-  with_server(() => {
-    since = checkpoint()
-    expect start_with_roster("alex 0 {token_of("one")}\nalex 0 {token_of("two")}\n") == 2
-    expect since.was_logged("alex")
-  })
-}
-
-// Some of these names nearly match, or begin with another.
-const roster_names: List<Text> = ["an", "ann", "Ann", "zoë"]
-
-type RosterLine { name_index: Int where 0 <= it < 4, role: Int where 0 <= it <= 1 }
-type RosterLines = List<RosterLine> where it.size <= 4
-
-test "whatever the roster, no two of its tokens share a run" (lines: RosterLines) {
-  names = lines.map(line => roster_names[line.name_index])
-  var text = "# The class\n"
-  for i, line in lines { text.add("{names[i]} {line.role} {token_of("line-{i}")}\n") }
-
-  with_server(() => {
-    if start_with_roster(text) is some(code) {
-      expect code == 2 and Set.of(names).size < lines.size
-      return
-    }
-
-    for i in 0..lines.size {
-      client = log_in("line-{i}")
-      expect client.ask("RUNS") == "SAVED none"
-      expect client.ask("STOP", "1") == "ERR no_run"
-      expect client.ask("START") == "STARTED run=1 delay=0 loss=0"
-      expect client.ask("STOP", "1") == "ENDED run=1 why=stopped"
-    }
-  })
-}
-
-// ## Logging in
-
-test "a repeated login gets the same key, and another address gets its own" {
-  with_server(() => {
-    key = log_in_from("desk", "ann").key
-    expect key.size == 32
-    expect log_in_from("desk", "ann").key == key
-    expect log_in_from("laptop", "ann").key != key
-    expect log_in_from("desk", "bob").key != key
-  })
-}
-
-test "a token that isn't on the roster is refused, and guessing is slowed down" {
-  with_server(() => {
-    expect send("eve", "LOGIN {token_of("eve")}") == "ERR bad_token"
-    replies = tasks.map_index(40, i => send("eve-{i}", "LOGIN guess-number-{i % 10}"))
-    expect replies.count(reply => reply == "ERR bad_token") == 30
-    expect replies.count(reply => reply == "ERR slow_down") == 10
-    _ = log_in("ann")
-  })
-}
-
-test "a stranger is never sent more bytes than they sent" {
-  with_server(() => {
-    expect send("eve", "LOGIN with two") == "ERR syntax"
-    expect send("eve", "LOGIN") == ""
-    expect send("eve", "LOGIN x") == ""
-  })
-}
-
-test "a datagram that isn't a request gets no reply" {
-  with_server(() => {
-    expect send("eve", "ERR syntax and then some more words") == ""
-    expect send("eve", "GET / HTTP/1.1\r\n\r\n") == ""
-    expect send("eve", "LOGIN {"x".repeat(600)}") == ""
-  })
-}
-
-test "a key works only from its own address, and only on its own student's runs" {
-  with_server(() => {
-    ann = log_in("ann")
-    bob = log_in("bob")
-    _ = ann.ask("START")
-    thief = ann.stolen_by("bob")
-    expect thief.ask("DRIVE", "1 9 5000") == "ERR bad_key"
-    expect thief.ask("STOP", "1") == "ERR bad_key"
-    expect bob.ask("DRIVE", "1 9 5000") == "ERR no_run"
-    expect bob.ask("STOP", "1") == "ERR no_run"
-    expect field(ann.ask("DRIVE", "1 1 0"), "command") == "applied"
-  })
-}
-
-test "a ninth address logs out the first, and a run carries on from a new address" {
-  with_server(() => {
-    ann = log_in("ann")
-    _ = ann.ask("START")
-    for i in 1..sessions.max_sessions_per_student { _ = log_in_from("other-{i}", "ann") }
-    expect field(ann.ask("DRIVE", "1 1 0"), "command") == "applied"
-
-    moved = log_in_from("laptop", "ann")
-    expect ann.ask("DRIVE", "1 2 0") == "ERR bad_key"
-    expect field(moved.ask("DRIVE", "1 1 0"), "command") == "stale"
-    expect field(moved.ask("DRIVE", "1 2 0"), "command") == "applied"
-  })
-}
-
-test "a student who floods the server is slowed down, and nobody else is" {
-  with_server(() => {
-    ann = log_in("ann")
-    bob = log_in("bob")
-    wait(1s)
-    since = checkpoint()
-    replies = tasks.map_index(250, _ => ann.ask("RUNS"))
-    served = replies.count(reply => reply == "SAVED none")
-    refilled = (checkpoint().at - since.at) / 5
-    expect 200 <= served <= 200 + refilled < 250
-    expect replies.count(reply => reply == "ERR slow_down") == 250 - served
-    expect bob.ask("RUNS") == "SAVED none"
-
-    wait(5ms)
-    expect ann.ask("RUNS") == "SAVED none"
-  })
-}
-
-// ## Driving
-
-test "the rig waits for the first command, and then runs in real time for a minute" {
-  with_server(() => {
-    ann = log_in("ann")
-    expect ann.ask("START") == "STARTED run=1 delay=0 loss=0"
-    wait(5m)
-    first = ann.ask("DRIVE", "1 1 1000")
-    tilt = number(first, "angle")
-    expect 20 <= tilt.abs() <= 50
-    expect first
-      == "READING run=1 seq=1 command=applied t=0 position=0 angle={tilt} interventions=0"
-
-    wait(1s)
-    second = ann.ask("DRIVE", "1 2 0")
-    expect number(second, "t") == 1000 and number(second, "position") == 505
-
-    wait(59s)
-    expect ann.ask("DRIVE", "1 3 0") == "ENDED run=1 why=time_up"
-    expect ann.ask("STOP", "1") == "ENDED run=1 why=time_up"
-  })
-}
-
-// Each side comes up 100 times on average, with a standard deviation of 7.
-test "the pole starts leaning either way, by anything from 20 to 50 mrad" {
-  with_server(() => {
-    ann = log_in("ann")
-    tilts = List.filled_by(200, i => {
-      wait(10ms)
-      _ = ann.ask("START")
-      reading = ann.ask("DRIVE", "{i + 1} 1 0")
-      _ = ann.ask("STOP", "{i + 1}")
-      number(reading, "angle")
-    })
-
-    expect 65 <= tilts.count(tilt => tilt > 0) <= 135
-    expect Set.of(tilts.map(tilt => tilt.abs())) == Set.of([20, 25, 30, 35, 40, 45, 50])
-  })
-}
-
-test "a stopped run lasts from its first command to its STOP" {
-  with_server(() => {
-    ann = log_in("ann")
-    _ = ann.ask("START")
-    _ = ann.ask("DRIVE", "1 1 0")
-    wait(1230ms)
-    _ = ann.ask("STOP", "1")
-    wait(1s)
-    expect number(ann.ask("TRACE", "1"), "ms") == 1230
-  })
-}
-
-test "a repeated START or STOP does no harm, and an old run's datagrams don't reach a new one" {
-  with_server(() => {
-    ann = log_in("ann")
-    for _ in 0..2 { expect ann.ask("START") == "STARTED run=1 delay=0 loss=0" }
-    _ = ann.ask("DRIVE", "1 1 0")
-    expect ann.ask("START") == "BUSY run=1"
-    for _ in 0..2 { expect ann.ask("STOP", "1") == "ENDED run=1 why=stopped" }
-
-    expect ann.ask("START") == "STARTED run=2 delay=0 loss=0"
-    expect ann.ask("DRIVE", "1 2 5000") == "ERR no_run"
-    expect ann.ask("STOP", "1") == "ERR no_run"
-    expect ann.ask("DRIVE", "2 1 0").starts_with("READING run=2 seq=1 command=applied t=0 ")
-  })
-}
-
-test "an old or repeated sequence number is answered, but doesn't move the cart" {
-  with_server(() => {
-    ann = log_in("ann")
-    _ = ann.ask("START")
-    _ = ann.ask("DRIVE", "1 7 0")
-    for sequence in [7, 6, 0, 7] {
-      reply = ann.ask("DRIVE", "1 {sequence} 10000")
-      expect field(reply, "command") == "stale" and number(reply, "position") == 0
-    }
-  })
-}
-
-test "a stale command's reading has its own number, and shows the rig as it is now" {
-  with_server(() => {
-    ann = log_in("ann")
-    _ = ann.ask("START")
-    _ = ann.ask("DRIVE", "1 7 1000")
-    wait(1s)
-    expect ann.ask("DRIVE", "1 3 -10000")
-      .starts_with("READING run=1 seq=3 command=stale t=1000 position=505 ")
-
-    // It even tells of a takeover that came after the last new command.
-    wait(1s)
-    expect number(ann.ask("DRIVE", "1 7 -10000"), "interventions") == 1
-  })
-}
-
-test "a reading counts every takeover so far" {
-  with_server(() => {
-    ann = log_in("ann")
-    _ = ann.ask("START")
-    for takeovers in 0..5 {
-      push = if takeovers % 2 == 0 { 10_000 } else { -10_000 }
-      reply = ann.ask("DRIVE", "1 {takeovers + 1} {push}")
-      expect field(reply, "command") == "applied" and number(reply, "interventions") == takeovers
-      wait(2s)
-    }
-  })
-}
-
-test "a command that would crash the cart is replaced by braking, and reported" {
-  with_server(() => {
-    ann = log_in("ann")
-    _ = ann.ask("START")
-    replies = List.filled_by(12, i => {
-      wait(100ms)
-      ann.ask("DRIVE", "1 {i + 1} 10000")
-    })
-
-    expect replies[..4].all(reply => field(reply, "command") == "applied")
-    expect field(replies[4], "command") == "braking" and number(replies[4], "interventions") == 1
-    expect replies.all(reply => number(reply, "position") <= 1200)
-    expect field(ann.ask("DRIVE", "1 13 -1000"), "command") == "applied"
-  })
-}
-
-test "when one command arrives from several sockets at once, only one copy drives" {
-  with_server(() => {
-    clients = log_in_many(3, "ann")
-    (starts, drives) = simulate(
-      only: [],
-      () => (
-        tasks.map(clients, client => client.ask("START")),
-        tasks.map(clients, client => field(client.ask("DRIVE", "1 1 100"), "command")),
-      ),
-    )
-    expect starts.all(reply => reply == "STARTED run=1 delay=0 loss=0")
-    expect drives.sorted() == ["applied", "stale", "stale"]
-  })
-}
 
 // ## Delay and loss
 
@@ -604,10 +342,6 @@ test "STOPs and STARTs that cross save the run once, and don't lose the next" {
 
 // ## Setting tasks
 
-const lab1 = "lab1 attempts=2 delay=40 knock=800"
-const lab1_open = "TERMS task=lab1 state=open attempts=2 delay=40 loss=0 knock=800"
-const lab1_closed = "TERMS task=lab1 state=closed attempts=2 delay=40 loss=0 knock=800"
-
 test "an instructor sets a task once, and closes it for good" {
   with_server(() => {
     prof = log_in("prof")
@@ -637,14 +371,6 @@ test "an instructor sets a task once, and closes it for good" {
     expect again.ask("ASSIGN", lab1) == lab1_closed
     expect again.ask("ASSIGN", "lab2 attempts=1")
       == "TERMS task=lab2 state=open attempts=1 delay=0 loss=0 knock=0"
-  })
-}
-
-test "only role 1 is an instructor" {
-  role = each(0, 1, 2, 11)
-  with_server(() => {
-    expect start_with_roster("dee {role} {token_of("dee")}\n") is none
-    expect log_in("dee").ask("ASSIGN", lab1) == if role == 1 { lab1_open } else { "ERR forbidden" }
   })
 }
 

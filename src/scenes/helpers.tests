@@ -5,6 +5,11 @@ import server/scenarios {
 }
 import ../main
 
+// The task that most scenes set, and what TERMS says of it.
+pub const lab1 = "lab1 attempts=2 delay=40 knock=800"
+pub const lab1_open = "TERMS task=lab1 state=open attempts=2 delay=40 loss=0 knock=800"
+pub const lab1_closed = "TERMS task=lab1 state=closed attempts=2 delay=40 loss=0 knock=800"
+
 // ## The server
 
 pub fn token_of(name: Str) -> Text { "token-of-{name}-0123456789" }

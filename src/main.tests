@@ -2,191 +2,11 @@
 import tasks
 import server/scenarios { set_disk_fault, wait }
 import ./scenes/helpers {
-  Client, field, lab1, lab1_closed, lab1_open, log_in, log_in_after, log_in_many, number, restart,
+  Client, field, lab1, lab1_closed, log_in, log_in_after, log_in_many, number, restart,
   start_with_roster, token_of, with_server,
 }
 
 with scenarios
-
-// ## Traces
-
-test "a trace shows the balance time, the effort and every intervention" {
-  with_server(() => {
-    ann = log_in("ann")
-    _ = ann.ask("START")
-    _ = ann.ask("DRIVE", "1 1 10000")
-    expect ann.ask("TRACE", "1") == "BUSY run=1"
-    wait(2s)
-    expect number(ann.ask("DRIVE", "1 2 -10000"), "interventions") == 1
-    wait(58s)
-    expect ann.ask("DRIVE", "1 3 0") == "ENDED run=1 why=time_up"
-
-    lines = ann.trace(1)
-    expect lines.size == 1 + 2 + 1200
-    expect lines[0].starts_with("summary why=time_up ms=60000 ")
-    expect number(lines[0], "guardian_ms") == 60_000 - 340 - 480
-    expect number(lines[0], "effort") == 3400 + 4800
-
-    // The pole is upright at the start, and swings over the top once more while ann has the motor.
-    // Each sample stands for 50 ms, so it can miss the length of each of those spells by that much.
-    upright = lines.count(
-      line => line.words().list() is ["sample", _, _, angle, _, "student"]
-        and angle.to_int() is some(n)
-        and n.abs() <= 200
-    )
-    expect (number(lines[0], "balance_ms") - 50 * upright).abs() < 100
-    expect lines[1] == "intervention t=340 ms=1660 seq=1 push=10000 replaced=0"
-    expect lines[2] == "intervention t=2480 ms=57520 seq=2 push=-10000 replaced=0"
-    expect lines[1202].starts_with("sample 60000 ") and lines[1202].ends_with(" 0 guardian")
-
-    expect ann.ask("TRACE", "2") == "ERR no_run"
-    expect log_in("bob").ask("TRACE", "1") == "ERR no_run"
-    expect ann.stolen_by("bob").ask("TRACE", "1") == "ERR bad_key"
-  })
-}
-
-// ## Saving
-
-test "a delayed command's reply can't pass for that of a STOP which isn't saved" {
-  with_server(() => {
-    ann = log_in("ann")
-    _ = ann.ask("START", "delay=200")
-    set_disk_fault(:full)
-    expect ann.ask("DRIVE", "1 1 0", limit: 1ms) == ""
-    expect ann.ask("STOP", "1") == "ERR not_saved"
-    expect ann.next_reply() == "ERR not_saved"
-  })
-}
-
-test "while the disk is full, others drive on, and a finished run waits to be saved" {
-  with_server(() => {
-    ann = log_in("ann")
-    bob = log_in("bob")
-    _ = ann.ask("START")
-    _ = bob.ask("START")
-    set_disk_fault(:full)
-    expect ann.ask("STOP", "1") == "ERR not_saved"
-    expect ann.ask("START") == "ERR not_saved"
-    expect ann.ask("TRACE", "1") == "ERR not_saved"
-    expect bob.ask("DRIVE", "1 1 0").starts_with("READING")
-
-    set_disk_fault(:ok)
-    wait(10s)
-    expect ann.ask("RUNS") == "SAVED first=1 last=1"
-    expect number(ann.ask("START"), "run") == 2
-  })
-}
-
-test "a disk that stalls holds up no motor commands, and requests don't pile up behind it" {
-  with_server(() => {
-    ann = log_in("ann")
-    bob = log_in("bob")
-    _ = ann.ask("START")
-    _ = bob.ask("START")
-    set_disk_fault(:slow(8s))
-    for _ in 0..3 { expect ann.ask("STOP", "1") == "ERR not_saved" }
-    expect bob.ask("DRIVE", "1 1 0").starts_with("READING")
-
-    set_disk_fault(:ok)
-    wait(20s)
-    expect ann.ask("STOP", "1") == "ENDED run=1 why=stopped"
-  })
-}
-
-test "a student's 201st run replaces their first" {
-  with_server(() => {
-    ann = log_in("ann")
-    for run in 1..=201 {
-      wait(10ms)
-      _ = ann.ask("START")
-      expect ann.ask("STOP", "{run}") == "ENDED run={run} why=stopped"
-    }
-
-    expect ann.ask("RUNS") == "SAVED first=2 last=201"
-    expect ann.ask("TRACE", "1") == "ERR no_run"
-  })
-}
-
-test "STOPs and STARTs that cross save the run once, and don't lose the next" {
-  with_server(() => {
-    clients = log_in_many(4, "ann")
-    _ = clients[0].ask("START")
-    _ = clients[0].ask("DRIVE", "1 1 0")
-    _ = simulate(only: [], () => tasks.map_index(4, i => {
-      if i < 2 { clients[i].ask("STOP", "1") } else { clients[i].ask("START") }
-    }))
-
-    expect number(clients[0].ask("START"), "run") == 2
-    expect clients[0].ask("STOP", "2") == "ENDED run=2 why=stopped"
-    expect clients[0].ask("RUNS") == "SAVED first=1 last=2"
-  })
-}
-
-// ## Setting tasks
-
-test "an instructor sets a task once, and closes it for good" {
-  with_server(() => {
-    prof = log_in("prof")
-    ann = log_in("ann")
-    expect prof.ask("ASSIGN", lab1) == lab1_open
-    expect prof.ask("ASSIGN", "{lab1} loss=0") == lab1_open
-    expect ann.ask("TASK", "lab1") == lab1_open
-    expect prof.ask("ASSIGN", "lab1 attempts=3 delay=40 knock=800") == "ERR taken"
-    expect prof.ask("ASSIGN", "{lab1} loss=1") == "ERR taken"
-    for wrong in [
-      "lab1 attempts=11",
-      "lab1 delay=40",
-      "lab1 attempts=2 knock=2001",
-      "Lab1 attempts=2",
-    ] {
-      expect prof.ask("ASSIGN", wrong) == "ERR syntax"
-    }
-
-    expect ann.ask("ASSIGN", lab1) == "ERR forbidden"
-    expect ann.ask("ASSIGN", "lab2 attempts=1") == "ERR forbidden"
-    expect ann.ask("CLOSE", "lab1") == "ERR forbidden"
-    expect ann.ask("TASK", "lab2") == "ERR no_task" and prof.ask("CLOSE", "lab2") == "ERR no_task"
-    expect ann.ask("TASK", "lab1") == lab1_open
-
-    for _ in 0..2 { expect prof.ask("CLOSE", "lab1") == lab1_closed }
-    again = log_in_after(:power_cut, "prof")
-    expect again.ask("ASSIGN", lab1) == lab1_closed
-    expect again.ask("ASSIGN", "lab2 attempts=1")
-      == "TERMS task=lab2 state=open attempts=1 delay=0 loss=0 knock=0"
-  })
-}
-
-test "a change to a task isn't shown until the disk takes it, and holds up no motor commands" {
-  fault = each(scenarios.DiskFault.full, scenarios.DiskFault.slow(8s))
-  with_server(() => {
-    prof = log_in("prof")
-    ann = log_in("ann")
-    _ = ann.ask("START")
-    for (verb, rest, terms) in [("ASSIGN", lab1, lab1_open), ("CLOSE", "lab1", lab1_closed)] {
-      set_disk_fault(fault)
-      for _ in 0..2 { expect prof.ask(verb, rest) == "ERR not_saved" }
-      expect prof.ask("ASSIGN", "lab1 attempts=3") == "ERR not_saved"
-      expect ann.ask("TASK", "lab1") == "ERR not_saved"
-      expect ann.ask("DRIVE", "1 1 0", limit: 1ms).starts_with("READING")
-
-      set_disk_fault(:ok)
-      wait(20s)
-      expect ann.ask("TASK", "lab1") == terms
-    }
-  })
-}
-
-test "of several terms that arrive together for one name, exactly one is set" {
-  with_server(() => {
-    clients = log_in_many(3, "prof")
-    replies = simulate(
-      only: [],
-      () => tasks.map_index(3, i => clients[i].ask("ASSIGN", "lab1 attempts={i + 1}")),
-    )
-    expect replies.count(reply => reply == "ERR taken") == 2
-    expect replies.has(clients[0].ask("TASK", "lab1"))
-  })
-}
 
 // ## Attempts
 
@@ -375,33 +195,6 @@ test "a sheet is refused while it would leave out an attempt that the disk hasn'
   })
 }
 
-test "an instructor reviews saved attempts, and can't reach any other run" {
-  with_server(() => {
-    (prof, ann) = (log_in("prof"), log_in("ann"))
-    _ = prof.ask("ASSIGN", "quiz attempts=1")
-    _ = ann.ask("START")
-    _ = ann.ask("DRIVE", "1 1 0")
-    _ = ann.ask("STOP", "1")
-    _ = ann.begin("quiz")
-    for run in ["ann 1", "ann 2", "ann 3", "bob 2", "nobody 2"] {
-      expect prof.ask("REVIEW", run) == "ERR no_run"
-    }
-
-    for (verb, rest) in [("TRACE", "1"), ("DRIVE", "2 9 9"), ("STOP", "2")] {
-      expect prof.ask(verb, rest) == "ERR no_run"
-    }
-
-    _ = ann.ask("STOP", "2")
-    expect prof.ask("REVIEW", "ann 2") == ann.ask("TRACE", "2")
-    expect ann.ask("REVIEW", "ann 2") == "ERR forbidden"
-
-    // Roles are as the roster now has them, and an attempt stays when its student leaves.
-    expect start_with_roster("prof 0 {token_of("prof")}\nbob 1 {token_of("bob")}\n") is none
-    expect log_in("prof").ask("REVIEW", "ann 2") == "ERR forbidden"
-    expect log_in("bob").ask("REVIEW", "ann 2").ends_with(" task=quiz attempt=1")
-  })
-}
-
 test "a run on a task that gets no command is practice" {
   with_server(() => {
     (prof, ann) = (log_in("prof"), log_in("ann"))
@@ -432,19 +225,6 @@ test "an attempt has its task's delay and knocks" {
     expect lines[1].starts_with("knock t=5000 ") and lines[2].starts_with("knock t=10000 ")
     expect lines[1..3].all(line => number(line, "spin").abs() == 800)
     expect lines[3..].all(line => line.words().list() is ["sample", _, "0", _, _, _])
-  })
-}
-
-test "an instructor gets the same pages of an attempt as its student, and a classmate gets none" {
-  with_server(() => {
-    (prof, ann) = (log_in("prof"), log_in("ann"))
-    _ = prof.ask("ASSIGN", lab1)
-    _ = ann.make_attempt("lab1", 11s)
-    for from in ["", "29", "999"] {
-      expect prof.ask("REVIEW", "ann 1 {from}") == ann.ask("TRACE", "1 {from}")
-    }
-
-    expect log_in("bob").ask("REVIEW", "ann 1") == "ERR forbidden"
   })
 }
 

@@ -1,10 +1,8 @@
-// These tests run the real main on a simulated network and clock.
+// Compares tasks, attempts and marks with a model of a course.
 import server/scenarios { set_disk_fault, wait }
-import ./scenes/helpers { Client, field, log_in, number, restart, with_server }
+import ./helpers { Client, field, log_in, number, restart, with_server }
 
 with scenarios
-
-// ## Grading, against a model
 
 type Person = ann | bob | prof
 

@@ -16,9 +16,20 @@ pub fn token_of(name: Str) -> Text { "token-of-{name}-0123456789" }
 
 // Starts a fresh server, whose roster has the instructor prof and the students ann, bob and cy.
 pub fn with_server(scene: fn()) {
-  roster = [("cy", 0), ("prof", 1), ("ann", 0), ("bob", 0)]
-    .map(((name, role)) => "{name} {role} {token_of(name)}\n")
-    .join("")
+  with_roster([("cy", 0), ("prof", 1), ("ann", 0), ("bob", 0)], scene)
+}
+
+// Starts a fresh server for the instructors prof and ta and the students ann and bob. On it, lab1
+// is already set, with two attempts and no other terms.
+pub fn with_plain_lab1(scene: fn()) {
+  with_roster([("prof", 1), ("ta", 1), ("ann", 0), ("bob", 0)], () => {
+    expect log_in("prof").ask("ASSIGN", "lab1 attempts=2").starts_with("TERMS")
+    scene()
+  })
+}
+
+fn with_roster(roles: [(Text, Int)], scene: fn()) {
+  roster = roles.map(((name, role)) => "{name} {role} {token_of(name)}\n").join("")
   scenarios.run(
     main.main,
     settings: ["--listen", "127.0.0.1:8090", "--roster", "roster"],

@@ -1,7 +1,7 @@
 // Carts that start off center, or rolling.
 import server/scenarios { wait }
 import ../cart
-import ./helpers { Client, log_in, log_in_after, number, with_server }
+import ./helpers { Client, log_in, log_in_after, number, with_plain_lab1, with_server }
 
 with scenarios
 
@@ -185,5 +185,18 @@ test "an attempt begins at its task's position and speed, even after a restart" 
     expect lines[0].ends_with(" knock=800 position=-900 speed=300 task=lab2 attempt=1")
     marks = ann.ask("MARKS", "lab2")
     expect number(marks, "used") == 1 and number(marks, "run") == 2
+  })
+}
+
+test "a closed task still shows its position and speed, even after a restart" {
+  with_plain_lab1(() => {
+    prof = log_in("prof")
+    terms = "lab2 attempts=1 position=-900 speed=300"
+    closed =
+      "TERMS task=lab2 state=closed attempts=1 delay=0 loss=0 knock=0 position=-900 speed=300"
+    _ = prof.ask("ASSIGN", terms)
+    expect prof.ask("CLOSE", "lab2") == closed
+    expect log_in_after(:shutdown, "ann").ask("TASK", "lab2") == closed
+    expect log_in("prof").ask("ASSIGN", terms) == closed
   })
 }

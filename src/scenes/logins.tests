@@ -2,7 +2,9 @@
 import tasks
 import server/scenarios { checkpoint, wait }
 import ../sessions
-import ./helpers { field, log_in, log_in_from, send, token_of, with_server }
+import ./helpers {
+  field, log_in, log_in_from, log_in_many, send, token_of, with_plain_lab1, with_server,
+}
 
 with scenarios
 
@@ -85,5 +87,26 @@ test "a student who floods the server is slowed down, and nobody else is" {
 
     wait(5ms)
     expect ann.ask("RUNS") == "SAVED none"
+  })
+}
+
+test "a student's logins share one pace" {
+  with_plain_lab1(() => {
+    clients = log_in_many(2, "ann")
+    bob = log_in("bob")
+    wait(1s)
+    since = checkpoint()
+
+    // They go in two bursts, since the simulated socket drops whatever is beyond 256 in its queue.
+    replies = tasks.map_index(300, i => {
+      if i >= 150 { wait(10ms) }
+      clients[i % 2].ask("RUNS")
+    })
+
+    elapsed = checkpoint().at - since.at
+    served = replies.count(reply => reply == "SAVED none")
+    expect elapsed <= 250 and 200 <= served <= 200 + elapsed / 5
+    expect replies.count(reply => reply == "ERR slow_down") == 300 - served
+    expect bob.ask("RUNS") == "SAVED none"
   })
 }

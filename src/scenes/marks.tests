@@ -1,7 +1,7 @@
 // The mark sheet.
 import tasks
 import server/scenarios { set_disk_fault, wait }
-import ./helpers { log_in, number, start_with_roster, token_of, with_server }
+import ./helpers { log_in, number, start_with_roster, token_of, with_plain_lab1, with_server }
 
 with scenarios
 
@@ -59,6 +59,19 @@ test "a sheet is refused while it would leave out an attempt that the disk hasn'
     wait(10s)
     line = prof.all_lines("MARKS", "lab1")[0]
     expect line.starts_with("mark ann used=1 ") and line.ends_with(" run=1")
+  })
+}
+
+test "a CLOSE that's waiting for the disk doesn't hold up the sheet" {
+  with_plain_lab1(() => {
+    prof = log_in("prof")
+    set_disk_fault(:full)
+    for verb in ["CLOSE", "TASK"] { expect prof.ask(verb, "lab1") == "ERR not_saved" }
+    expect prof.ask("MARKS", "lab1") == """
+      SHEET task=lab1 from=0 next=2 lines=2
+      mark ann used=0 best=0 run=0
+      mark bob used=0 best=0 run=0
+      """
   })
 }
 

@@ -2,7 +2,7 @@
 import server/scenarios { checkpoint, kill, send_sigterm, set_disk_fault, start, wait }
 import ./helpers {
   field, lab1, lab1_closed, lab1_open, log_in, log_in_after, log_in_from, number, restart,
-  with_server,
+  with_plain_lab1, with_server,
 }
 
 with scenarios
@@ -212,6 +212,33 @@ test "after a crash, my latest run is the last one that was saved" {
     bob = log_in_after(:crash, "bob")
     expect bob.ask("STOP", "2") == "ENDED run=2 why=stopped"
     for run in [1, 3] { expect bob.ask("STOP", "{run}") == "ERR no_run" }
+  })
+}
+
+test "a run on a task that a shutdown ends before it has begun answers number 0, and costs nothing" {
+  with_plain_lab1(() => {
+    var ann = log_in("ann")
+    _ = ann.ask("START", "task=lab1")
+    expect ann.ask("DRIVE", "1 0 10000") == "ERR not_begun"
+    expect ann.ask("START", "task=lab1") == "STARTED run=1 delay=0 loss=0 task=lab1"
+
+    ann = log_in_after(:shutdown, "ann")
+    expect ann.ask("DRIVE", "1 0 10000") == "ENDED run=1 why=shutdown"
+    expect ann.all_lines("MARKS", "lab1") == ["mark ann used=0 best=0 run=0"]
+  })
+}
+
+test "after a restart, a START that's refused leaves my latest run as it was" {
+  with_plain_lab1(() => {
+    var bob = log_in("bob")
+    expect bob.make_attempt("lab1") == 1
+    _ = log_in("prof").ask("CLOSE", "lab1")
+
+    bob = log_in_after(:crash, "bob")
+    expect bob.ask("START", "task=lab1") == "ERR closed"
+    expect bob.ask("START", "task=lab9") == "ERR no_task"
+    expect bob.ask("START", "delay=501") == "ERR syntax"
+    expect bob.ask("STOP", "1") == "ENDED run=1 why=stopped"
   })
 }
 

@@ -1,6 +1,6 @@
 // What a trace shows, how long it's kept, and who may review it.
 import server/scenarios { wait }
-import ./helpers { lab1, log_in, number, start_with_roster, token_of, with_server }
+import ./helpers { lab1, log_in, number, start_with_roster, token_of, with_plain_lab1, with_server }
 
 with scenarios
 
@@ -92,5 +92,21 @@ test "an instructor gets the same pages of an attempt as its student, and a clas
     }
 
     expect log_in("bob").ask("REVIEW", "ann 1") == "ERR forbidden"
+  })
+}
+
+test "another instructor's attempt can be reviewed and their practice can't, and they have no mark" {
+  with_plain_lab1(() => {
+    (prof, ta) = (log_in("prof"), log_in("ta"))
+    expect ta.make_attempt("lab1") == 1
+    _ = ta.ask("START")
+    _ = ta.ask("DRIVE", "2 1 0")
+    expect ta.ask("STOP", "2") == "ENDED run=2 why=stopped"
+
+    page = ta.ask("TRACE", "1")
+    expect page.starts_with("PAGE run=1 ") and prof.ask("REVIEW", "ta 1") == page
+    expect prof.ask("REVIEW", "ta 2") == "ERR no_run"
+    expect ta.all_lines("MARKS", "lab1")
+      == ["mark ann used=0 best=0 run=0", "mark bob used=0 best=0 run=0"]
   })
 }

@@ -4,11 +4,10 @@ import shared_state
 import server/saved_state
 import ./archive { Archive, Record, RunNumber, database }
 import ./conditions { Conditions }
-import ./grading { Mark, Setup, Task, TaskName, Terms }
+import ./grading { Setup, Task, TaskName, Terms }
 import ./lab { Benches, Lab }
 import ./link { Link }
 import ./pending { Changes, Pending }
-import ./pole { Angle }
 import ./protocol { Action, Refusal, Reply }
 import ./rig { Command }
 import ./roster { Roster }
@@ -33,6 +32,7 @@ pub fn perform(roster: Roster, student: Str, action: Action) -> Reply? fails Ref
 
   claim before Lab.stop(_, who, number, _) { who == student and action == :stop(number) }
   claim before Lab.has_bench(_, who) { who == student }
+  claim before Lab.is_on_bench(_, who, _) { who == student }
   claim before Lab.link(_, who, _) { who == student }
   claim before Lab.task_to_begin(_, who, _) { who == student }
   claim before Lab.needs_saving(_, who, _) { who == student }
@@ -168,6 +168,8 @@ fn is_for_instructors(action: Action) -> Bool {
   }
 }
 
+// ## Starting a run
+
 fn start(student: Str, conditions: Conditions) -> Reply fails Refusal {
   if not saving.wait_for_save(student) { fail :not_saved }
   set_up(student, Setup { conditions })
@@ -207,10 +209,12 @@ fn set_up(student: Str, setup: Setup) -> Reply {
   }
 
   first_number = database.state().next_number(student)
-  tilt = random_tilt()
+  tilt = conditions.random_tilt()
   knocks = setup.conditions.random_knocks()
   shared_state.change(Benches, (all, _) => all.start(student, setup, tilt, knocks, first_number))
 }
+
+// ## Driving and stopping
 
 // Only motor commands and their replies go over the link, so a student can always stop a run.
 fn drive(student: Str, number: RunNumber, command: Command) -> Reply? fails Refusal {
@@ -275,6 +279,8 @@ fn run_before_restart(student: Str, number: RunNumber) -> Record fails Refusal {
   database.state().record_if_newest(student, number) else fail :no_run
 }
 
+// ## Saved runs
+
 fn list_runs(student: Str) -> Reply {
   (first, last) = database.state().span(student) else return :none_saved
   :saved(first, last)
@@ -282,7 +288,7 @@ fn list_runs(student: Str) -> Reply {
 
 // Only a run that's on disk is shown, so what a student has seen can't be lost.
 fn fetch_trace(student: Str, number: RunNumber, from_line: Size) -> Reply fails Refusal {
-  is_on_bench = shared_state.read(Benches, all => all.link(student, number)) is not none
+  is_on_bench = shared_state.read(Benches, all => all.is_on_bench(student, number))
   if is_on_bench and not saving.wait_for_save(student) { fail :not_saved }
   if database.state().record(student, number) is some(record) {
     return :page(number, record, from_line)
@@ -291,12 +297,8 @@ fn fetch_trace(student: Str, number: RunNumber, from_line: Size) -> Reply fails 
   if is_on_bench { :busy(number) } else { fail :no_run }
 }
 
-// The pole never starts upright, so doing nothing doesn't balance it.
-fn random_tilt() -> Angle {
-  claim 20 <= result.abs() <= 50
-
-  size = 20 + Random.below(31)
-  if Random.below(2) == 0 { size } else { -size }
+fn review(owner: Str, number: RunNumber, from_line: Size) -> Reply fails Refusal {
+  :page(number, database.state().attempt(owner, number) else fail :no_run, from_line)
 }
 
 // ## Tasks
@@ -348,20 +350,10 @@ fn saved_task(name: TaskName) -> Task fails Refusal {
 // Only what's on disk is shown, so a mark that has been seen can't be lost.
 fn fetch_marks(roster: Roster, student: Str, name: TaskName, from_line: Size) -> Reply
     fails Refusal {
-  if roster.is_instructor(student) {
-    :sheet(name, saved_marks(name, roster.students), from_line)
-  } else {
-    :sheet(name, saved_marks(name, [student]), from_line)
-  }
-}
-
-fn saved_marks(name: TaskName, students: [Text]) -> List<Mark> fails Refusal {
+  just_me: List<Text> = [student]
+  students = if roster.is_instructor(student) { roster.students } else { just_me }
   if not saving.wait_for_attempts(name, students) { fail :not_saved }
   saved = database.state()
   if saved.task(name) is none { fail :no_task }
-  saved.marks(name, students)
-}
-
-fn review(owner: Str, number: RunNumber, from_line: Size) -> Reply fails Refusal {
-  :page(number, database.state().attempt(owner, number) else fail :no_run, from_line)
+  :sheet(name, saved.marks(name, students), from_line)
 }

@@ -1,7 +1,8 @@
-// What makes a run harder: a bad network, knocks to the pole, and how the cart begins.
+// What makes a run harder: a bad network, knocks to the pole, and how the cart begins. The parts
+// that are left to chance are drawn here too.
 import ./cart { Launch }
 import ./link { Link }
-import ./pole { Knock }
+import ./pole { Angle, Knock }
 import ./trace { run_ticks, ticks_per_knock }
 
 pub type KnockSize = Int where 0 <= it <= pole.max_knock
@@ -19,6 +20,14 @@ pub fn Conditions.describe_launch(self) -> Text {
 
 fn unless_zero(name: Str, value: Int) -> Text {
   if value == 0 { "" } else { " {name}={value}" }
+}
+
+// The pole never starts upright, so doing nothing doesn't balance it.
+pub fn random_tilt() -> Angle {
+  claim 20 <= result.abs() <= 50
+
+  size = 20 + Random.below(31)
+  if Random.below(2) == 0 { size } else { -size }
 }
 
 // A full run's knocks. Each direction is drawn by itself, so earlier ones say nothing about it.

@@ -87,6 +87,13 @@ pub fn Lab.has_bench(self, student: Str) -> Bool {
   @benches.has(student)
 }
 
+// Whether this is the run on the student's bench, and so their latest.
+pub fn Lab.is_on_bench(self, student: Str, number: RunNumber) -> Bool {
+  claim result == (@benches.get(student)?.number == number)
+
+  @benches.get(student) is some(bench) and bench.number == number
+}
+
 pub fn Lab.link(self, student: Str, number: RunNumber) -> Link? {
   claim (result is not none) == (@benches.get(student)?.number == number)
   claim if result is some(link) { link == @benches.at(student).setup.conditions.link }
@@ -146,7 +153,7 @@ pub fn Lab.drive(
 
   // A command is refused exactly if it isn't for the student's latest run, or would leave a run on
   // a task still waiting. It then changes nothing.
-  claim if old @link(student, number) is none {
+  claim if not old @is_on_bench(student, number) {
     fails Refusal.no_run
   } else if command.sequence == 0 and old @task_to_begin(student, number) is not none {
     fails Refusal.not_begun
@@ -194,7 +201,7 @@ pub fn Lab.drive(
 pub fn Lab.stop(edit self, student: Str, number: RunNumber, now: MonotonicTime) -> Reply
     fails Refusal {
   claim leaves_others_alone(old self, self, student)
-  claim fails == (old @link(student, number) is none)
+  claim fails == not old @is_on_bench(student, number)
   claim if succeeds {
     was = (old @benches).at(student)
     bench = @benches.at(student)

@@ -6,6 +6,7 @@ part of lab
 pub type Question =
   | start(Setup, tilt: Angle, knocks: List<Knock>, first_number: RunNumber)
   | has_bench
+  | is_on_bench(RunNumber)
   | link(RunNumber)
   | task_to_begin(RunNumber)
   | drive(RunNumber, Command)
@@ -18,6 +19,7 @@ type Outcome =
   | replied(Reply)
   | refused(Refusal)
   | has_bench(Bool)
+  | is_on_bench(Bool)
   | link(Link?)
   | task(TaskName?)
   | needs_saving(Bool)
@@ -30,6 +32,7 @@ fn Lab.outcome(edit self, student: Str, question: Question, now: MonotonicTime) 
     :start(setup, tilt, knocks, first_number) =>
       :replied(@start(student, setup, tilt, knocks, first_number))
     :has_bench => :has_bench(@has_bench(student))
+    :is_on_bench(number) => :is_on_bench(@is_on_bench(student, number))
     :link(number) => :link(@link(student, number))
     :task_to_begin(number) => :task(@task_to_begin(student, number))
     :drive(number, command) =>

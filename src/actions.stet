@@ -5,7 +5,7 @@ import server/saved_state
 import ./archive { Archive, Record, RunNumber, database }
 import ./conditions { Conditions }
 import ./grading { Setup, Task, TaskName, Terms }
-import ./lab { Benches, Lab }
+import ./lab { Benches, Lab, Route }
 import ./link { Link }
 import ./pending { Changes, Pending }
 import ./protocol { Action, Refusal, Reply }
@@ -33,8 +33,7 @@ pub fn perform(roster: Roster, student: Str, action: Action) -> Reply? fails Ref
   claim before Lab.stop(_, who, number, _) { who == student and action == :stop(number) }
   claim before Lab.has_bench(_, who) { who == student }
   claim before Lab.is_on_bench(_, who, _) { who == student }
-  claim before Lab.link(_, who, _) { who == student }
-  claim before Lab.task_to_begin(_, who, _) { who == student }
+  claim before Lab.route(_, who, _) { who == student }
   claim before Lab.needs_saving(_, who, _) { who == student }
   claim before Archive.span(_, who) { who == student }
   claim before Archive.next_number(_, who) { who == student }
@@ -91,13 +90,13 @@ pub fn perform(roster: Roster, student: Str, action: Action) -> Reply? fails Ref
 
   claim if succeeds and result is some(reply) and (action is :drive(_, _) or reply is :reading(_)) {
     (any Lab.drive returned given { identical(given, reply) })
-      or (Lab.drive failed _ and shows_saved_ending(reply, student, action))
+      or (Lab.drive never called and shows_saved_ending(reply, student, action))
   }
 
   claim if succeeds and action is :stop(_) {
     result is some(reply)
       and ((any Lab.stop returned given { identical(given, reply) })
-        or (Lab.stop failed _ and shows_saved_ending(reply, student, action)))
+        or (Lab.stop never called and shows_saved_ending(reply, student, action)))
   }
 
   claim if succeeds and result is some(:page(number, record, from)) {
@@ -121,11 +120,12 @@ pub fn perform(roster: Roster, student: Str, action: Action) -> Reply? fails Ref
       and (after Lab.stop returned _ { saving.wait_for_save(student) returned true })
   }
 
-  // STOP and DRIVE only deny a run if it's neither on the bench nor the latest from before a
-  // restart.
+  // STOP and DRIVE only deny a run that isn't the student's latest, or that was on their bench and
+  // has been replaced since.
   claim if fails Refusal.no_run and action is :stop(number) | :drive(number, _) {
-    (Lab.link(_, student, number) returned none or Lab.drive failed _ or Lab.stop failed _)
-      and run_before_restart(student, number) failed _
+    latest_run(student, number) failed _
+      or (latest_run(student, number) returned :on_bench(_)
+        and (Lab.drive failed _ or Lab.stop failed _))
   }
 
   if is_for_instructors(action) and not roster.is_instructor(student) { fail :forbidden }
@@ -149,7 +149,7 @@ pub fn perform(roster: Roster, student: Str, action: Action) -> Reply? fails Ref
 
 spec fn shows_saved_ending(reply: Reply, student: Str, action: Action) -> Bool {
   action is :stop(number) | :drive(number, _)
-    and any run_before_restart(who, asked) returned record {
+    and any latest_run(who, asked) returned :archived(record) {
       who == student and asked == number and reply == :ended(number, record.ending)
     }
 }
@@ -216,67 +216,95 @@ fn set_up(student: Str, setup: Setup) -> Reply {
 
 // ## Driving and stopping
 
+// A student's latest run is on their bench. But a restart clears the benches, so until they set up
+// another, it's their newest in the archive.
+type LatestRun = on_bench(Route) | archived(Record)
+
+fn LatestRun.link(self) -> Link {
+  match self {
+    :on_bench(route) => route.link
+    :archived(record) => record.link
+  }
+}
+
+// Fails unless this is the number of the student's latest run.
+fn latest_run(student: Str, number: RunNumber) -> LatestRun fails Refusal {
+  claim if succeeds and result is :on_bench(route) {
+    last Lab.route(_, student, number) returned some(found) and found == route
+  }
+
+  claim if succeeds and result is :archived(record) {
+    Lab.has_bench(_, student) returned false
+      and last Archive.record_if_newest(_, student, number) returned some(saved)
+      and saved == record
+  }
+
+  claim if fails {
+    Lab.route(_, student, number) returned none
+      and (Lab.has_bench(_, student) returned true
+        or Archive.record_if_newest(_, student, number) returned none)
+  }
+
+  if shared_state.read(Benches, all => all.route(student, number)) is some(route) {
+    return :on_bench(route)
+  }
+
+  if shared_state.read(Benches, all => all.has_bench(student)) { fail :no_run }
+  :archived(database.state().record_if_newest(student, number) else fail :no_run)
+}
+
 // Only motor commands and their replies go over the link, so a student can always stop a run.
 fn drive(student: Str, number: RunNumber, command: Command) -> Reply? fails Refusal {
   // The command crosses the run's link once on its way in, and its reply once on the way out.
   claim before Link.carry(used) {
-    (any Lab.link returned some(asked_for) { used == asked_for })
-      or (Lab.link returned none and any run_before_restart returned record { used == record.link })
+    (any Lab.route returned some(route) { used == route.link })
+      or (Lab.route returned none
+        and any latest_run returned :archived(record) { used == record.link })
   }
 
-  claim before Lab.drive { Link.carry.calls.size == 1 and last Link.carry returned true }
+  claim before deliver { Link.carry.calls.size == 1 and last Link.carry returned true }
+  claim never uses Lab.drive except [deliver]
   claim if succeeds {
     (result is not none) == (Link.carry.calls.size == 2 and last Link.carry returned true)
   }
 
-  // It can only begin an attempt if the task is open once it has crossed the link.
-  claim before Lab.task_to_begin { Link.carry.calls.size == 1 }
+  link = latest_run(student, number).link()
+  if not link.carry() { return none }
+  reply = deliver(student, number, command)
+  if link.carry() { reply } else { none }
+}
+
+// Answers a command that has crossed the link. It looks the run up afresh, since another request
+// may have overtaken the command on its way.
+fn deliver(student: Str, number: RunNumber, command: Command) -> Reply fails Refusal {
+  // It can only begin an attempt if the task is still open.
   claim before Lab.drive {
-    any Lab.task_to_begin(_, _, asked) returned to_begin {
+    any Lab.route(_, _, asked) returned some(route) {
       asked == number
-        and if to_begin is some(name) {
+        and if route.task_to_begin is some(name) {
           any saved_task(checked) returned task { checked == name and not task.is_closed }
         }
     }
   }
 
-  link = shared_state.read(Benches, all => all.link(student, number))
-    else run_before_restart(student, number).link
-  if not link.carry() { return none }
-  to_begin = shared_state.read(Benches, all => all.task_to_begin(student, number))
-  if to_begin is some(name) and saved_task(name).is_closed { fail :closed }
-  reply = shared_state.change(
-    Benches,
-    (all, _) => all.drive(student, number, command, Clock.monotonic()),
-  ) catch :no_run {
-    Reply.ended(number, run_before_restart(student, number).ending)
+  match latest_run(student, number) {
+    :on_bench(route) => {
+      if route.task_to_begin is some(name) and saved_task(name).is_closed { fail :closed }
+      shared_state.change(
+        Benches,
+        (all, _) => all.drive(student, number, command, Clock.monotonic()),
+      )
+    }
+    :archived(record) => :ended(number, record.ending)
   }
-
-  if link.carry() { reply } else { none }
 }
 
 fn stop(student: Str, number: RunNumber) -> Reply fails Refusal {
-  shared_state.change(
-    Benches,
-    (all, _) => all.stop(student, number, Clock.monotonic()),
-  ) catch :no_run {
-    :ended(number, run_before_restart(student, number).ending)
+  match latest_run(student, number) {
+    :on_bench(_) =>
+      shared_state.change(Benches, (all, _) => all.stop(student, number, Clock.monotonic()))
+    :archived(record) => :ended(number, record.ending)
   }
-}
-
-// A restart clears the benches, so until a student sets up a run, their latest is in the archive.
-fn run_before_restart(student: Str, number: RunNumber) -> Record fails Refusal {
-  claim if succeeds {
-    Lab.has_bench(_, student) returned false
-      and last Archive.record_if_newest(_, student, number) returned some(saved)
-      and saved == result
-  } else {
-    Lab.has_bench(_, student) returned true
-      or Archive.record_if_newest(_, student, number) returned none
-  }
-
-  if shared_state.read(Benches, all => all.has_bench(student)) { fail :no_run }
-  database.state().record_if_newest(student, number) else fail :no_run
 }
 
 // ## Saved runs

@@ -94,28 +94,26 @@ pub fn Lab.is_on_bench(self, student: Str, number: RunNumber) -> Bool {
   @benches.get(student) is some(bench) and bench.number == number
 }
 
-pub fn Lab.link(self, student: Str, number: RunNumber) -> Link? {
+// What a command has to pass on its way to the rig: the run's link, and the task that has to be
+// open if the command would begin an attempt.
+pub data Route { link: Link, task_to_begin: TaskName? }
+
+// Returns none if the run isn't on the bench.
+pub fn Lab.route(self, student: Str, number: RunNumber) -> Route? {
   claim (result is not none) == (@benches.get(student)?.number == number)
-  claim if result is some(link) { link == @benches.at(student).setup.conditions.link }
+  claim if result is some(route) {
+    bench = @benches.at(student)
+    route.link == bench.setup.conditions.link
+      and route.task_to_begin
+        == if bench.run.phase is :waiting { bench.setup.attempt?.task } else { none }
+  }
 
   bench = try @benches.get(student)
-  if bench.number == number { bench.setup.conditions.link } else { none }
-}
-
-// The task that a command for this run would begin an attempt at.
-pub fn Lab.task_to_begin(self, student: Str, number: RunNumber) -> TaskName? {
-  claim result
-    == if @benches.get(student) is some(bench)
-        and bench.number == number
-        and bench.run.phase is :waiting {
-          bench.setup.attempt?.task
-        } else {
-          none
-        }
-
-  bench = try @benches.get(student)
-  if bench.number != number or bench.run.phase is not :waiting { return none }
-  bench.setup.attempt?.task
+  if bench.number != number { return none }
+  Route {
+    link: bench.setup.conditions.link,
+    task_to_begin: if bench.run.phase is :waiting { bench.setup.attempt?.task } else { none },
+  }
 }
 
 // Whether this reading tells the truth about a command, given the run before and after it.
@@ -155,7 +153,7 @@ pub fn Lab.drive(
   // a task still waiting. It then changes nothing.
   claim if not old @is_on_bench(student, number) {
     fails Refusal.no_run
-  } else if command.sequence == 0 and old @task_to_begin(student, number) is not none {
+  } else if command.sequence == 0 and (old @route(student, number))?.task_to_begin is not none {
     fails Refusal.not_begun
   } else {
     succeeds
@@ -182,7 +180,10 @@ pub fn Lab.drive(
       }
   }
 
-  if command.sequence == 0 and @task_to_begin(student, number) is not none { fail :not_begun }
+  if command.sequence == 0 and @route(student, number)?.task_to_begin is not none {
+    fail :not_begun
+  }
+
   edit bench = @bench_to_edit(student, number)
   bench.run.catch_up(now)
   if bench.run.phase is :ended(ending) { return :ended(number, ending) }

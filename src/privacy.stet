@@ -7,8 +7,7 @@ pub type Question =
   | start(Setup, tilt: Angle, knocks: List<Knock>, first_number: RunNumber)
   | has_bench
   | is_on_bench(RunNumber)
-  | link(RunNumber)
-  | task_to_begin(RunNumber)
+  | route(RunNumber)
   | drive(RunNumber, Command)
   | stop(RunNumber)
   | needs_saving
@@ -20,8 +19,7 @@ type Outcome =
   | refused(Refusal)
   | has_bench(Bool)
   | is_on_bench(Bool)
-  | link(Link?)
-  | task(TaskName?)
+  | route(Route?)
   | needs_saving(Bool)
   | runs(List<(Text, RunNumber)>)
   | has_saved(Bool)
@@ -33,8 +31,7 @@ fn Lab.outcome(edit self, student: Str, question: Question, now: MonotonicTime) 
       :replied(@start(student, setup, tilt, knocks, first_number))
     :has_bench => :has_bench(@has_bench(student))
     :is_on_bench(number) => :is_on_bench(@is_on_bench(student, number))
-    :link(number) => :link(@link(student, number))
-    :task_to_begin(number) => :task(@task_to_begin(student, number))
+    :route(number) => :route(@route(student, number))
     :drive(number, command) =>
       :replied(@drive(student, number, command, now) catch reason { return :refused(reason) })
     :stop(number) => :replied(@stop(student, number, now) catch reason { return :refused(reason) })

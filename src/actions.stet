@@ -1,10 +1,12 @@
 // Carries out the requests of someone who has logged in. An instructor can do all that a student
 // can, so `student` may name one.
+part promises
+
 import shared_state
 import server/saved_state
 import ./archive { Archive, Record, RunNumber, database }
 import ./conditions { Conditions }
-import ./grading { Setup, Task, TaskName, Terms }
+import ./grading { Mark, Setup, Task, TaskName, Terms }
 import ./lab { Benches, Lab, Route }
 import ./link { Link }
 import ./pending { Changes, Pending }
@@ -13,24 +15,17 @@ import ./rig { Command }
 import ./roster { Roster }
 import ./saving
 
-// Returns none if the run's link lost the request or its reply.
+// Returns none if the run's link lost the request or its reply. The claims are here, and not on
+// each action, so that they also cover one that's added later. promises.stet defines their terms.
 pub fn perform(roster: Roster, student: Str, action: Action) -> Reply? fails Refusal {
-  // It does what was asked, and only ever to this student's bench and practice runs.
-  claim before Lab.start(_, who, setup, _, _, _) {
-    who == student
-      and action
-        == if setup.attempt is some(attempt) {
-          Action.start_task(attempt.task)
-        } else {
-          Action.start(setup.conditions)
-        }
-  }
-
+  // Privacy: it changes just what was asked, and only ever this student's bench.
+  claim before Lab.start(_, who, setup, _, _, _) { who == student and asks_to_start(action, setup) }
+  claim before Lab.stop(_, who, number, _) { who == student and action == :stop(number) }
   claim before Lab.drive(_, who, number, command, _) {
     who == student and action == :drive(number, command)
   }
 
-  claim before Lab.stop(_, who, number, _) { who == student and action == :stop(number) }
+  // Privacy: it only reads this student's bench and practice runs.
   claim before Lab.has_bench(_, who) { who == student }
   claim before Lab.is_on_bench(_, who, _) { who == student }
   claim before Lab.route(_, who, _) { who == student }
@@ -40,92 +35,54 @@ pub fn perform(roster: Roster, student: Str, action: Action) -> Reply? fails Ref
   claim before Archive.record(_, who, _) { who == student }
   claim before Archive.record_if_newest(_, who, _) { who == student }
 
-  // Only an instructor sets or closes a task.
+  // Privacy: only an instructor changes a task, or reads other people's attempts and marks.
+  spec is_instructor = roster.is_instructor(student)
   claim before Changes.propose(_, name, task) {
-    roster.is_instructor(student)
-      and action
-        == if task.is_closed { Action.close(name) } else { Action.assign(name, task.terms) }
+    is_instructor and asks_for_task(action, name, task)
   }
 
-  // A student only sees their own mark, and an instructor sees every student's.
-  claim before Archive.scores_of(_, _, who) { who == student or roster.is_instructor(student) }
-  claim before Lab.unsaved_attempts(_, _, names, _) {
-    roster.is_instructor(student) or (names.size == 1 and names[0] == student)
-  }
-
-  claim if succeeds and result is some(:sheet(task, marks, from)) {
-    action == :fetch_marks(task, from)
-      and any Archive.marks(_, asked, names) returned found {
-        asked == task
-          and found == marks
-          and if roster.is_instructor(student) {
-            names == roster.students
-          } else {
-            names.size == 1 and names[0] == student
-          }
-      }
-  }
-
-  // A sheet is only read from the archive once the attempts that its students had ended are in it.
-  claim before saved_state.Database.state {
-    if action is :fetch_marks(_, _) { saving.wait_for_attempts returned true }
-  }
-
-  claim before Archive.marks(_, task, names) { saving.wait_for_attempts(task, names) returned true }
-
-  // Only an instructor is shown someone else's run, and never a practice run.
-  claim before Archive.attempt { roster.is_instructor(student) }
+  claim before Archive.scores_of(_, _, who) { is_instructor or who == student }
+  claim before Lab.unsaved_attempts(_, _, names, _) { is_instructor or is_just(names, student) }
+  claim before Archive.attempt { is_instructor }
   claim if succeeds and action is :review(_, _, _) {
     result is some(:page(_, record, _)) and record.attempt is not none
   }
 
-  // A command or a STOP takes effect at the time that it reaches the rig.
+  // Runs: a command or a STOP takes effect at the time that it reaches the rig.
   claim before Lab.drive(_, _, _, _, now) { last Clock.monotonic returned time and time == now }
   claim before Lab.stop(_, _, _, now) { last Clock.monotonic returned time and time == now }
 
-  // STARTED, a reading, an ending or a trace is passed on just as the lab or the archive gave it.
+  // Runs: STARTED, a reading, an ending or a trace is just as the lab or the archive gave it.
   claim if succeeds and result is some(reply) and reply is :started(_, _) {
     any Lab.start returned given { identical(given, reply) }
   }
 
   claim if succeeds and result is some(reply) and (action is :drive(_, _) or reply is :reading(_)) {
-    (any Lab.drive returned given { identical(given, reply) })
-      or (Lab.drive never called and shows_saved_ending(reply, student, action))
+    answers_drive(reply, student, action)
   }
 
   claim if succeeds and action is :stop(_) {
-    result is some(reply)
-      and ((any Lab.stop returned given { identical(given, reply) })
-        or (Lab.stop never called and shows_saved_ending(reply, student, action)))
+    result is some(reply) and answers_stop(reply, student, action)
   }
 
   claim if succeeds and result is some(:page(number, record, from)) {
-    if action is :review(owner, _, _) {
-      action == :review(owner, number, from)
-        and any Archive.attempt(_, who, asked) returned some(saved) {
-          who == owner and asked == number and saved == record
-        }
-    } else {
-      action == :fetch_trace(number, from)
-        and any Archive.record(_, _, asked) returned some(saved) {
-          asked == number and saved == record
-        }
-    }
+    is_page_asked_for(action, number, record, from)
   }
 
-  // Whatever was asked, a student is only told that a run has ended once it's saved.
-  claim if succeeds and result is some(:ended(_, _)) {
-    saving.wait_for_save(student) returned true
-      and (after Lab.drive returned _ { saving.wait_for_save(student) returned true })
-      and (after Lab.stop returned _ { saving.wait_for_save(student) returned true })
-  }
-
-  // STOP and DRIVE only deny a run that isn't the student's latest, or that was on their bench and
-  // has been replaced since.
+  // Restarts: an ending is only told once it's saved, and the latest run is never denied.
+  claim if succeeds and result is some(:ended(_, _)) { saw_run_saved(student) }
   claim if fails Refusal.no_run and action is :stop(number) | :drive(number, _) {
-    latest_run(student, number) failed _
-      or (latest_run(student, number) returned :on_bench(_)
-        and (Lab.drive failed _ or Lab.stop failed _))
+    saw_it_is_not_latest(student, number)
+  }
+
+  // Sheets: one has the marks that were asked for, read once the attempts that had ended are saved.
+  claim if succeeds and result is some(:sheet(task, marks, from)) {
+    action == :fetch_marks(task, from) and are_marks_for(roster, student, task, marks)
+  }
+
+  claim before Archive.marks(_, task, names) { saving.wait_for_attempts(task, names) returned true }
+  claim before saved_state.Database.state {
+    if action is :fetch_marks(_, _) { saving.wait_for_attempts returned true }
   }
 
   if is_for_instructors(action) and not roster.is_instructor(student) { fail :forbidden }
@@ -145,13 +102,6 @@ pub fn perform(roster: Roster, student: Str, action: Action) -> Reply? fails Ref
 
   if reply is some(:ended(_, _)) and not saving.wait_for_save(student) { fail :not_saved }
   reply
-}
-
-spec fn shows_saved_ending(reply: Reply, student: Str, action: Action) -> Bool {
-  action is :stop(number) | :drive(number, _)
-    and any latest_run(who, asked) returned :archived(record) {
-      who == student and asked == number and reply == :ended(number, record.ending)
-    }
 }
 
 fn is_for_instructors(action: Action) -> Bool {

@@ -8,15 +8,17 @@ import sys
 import time
 
 sys.path.insert(0, str(pathlib.Path(__file__).resolve().parent.parent / "test"))
-from classroom import Client, finish, fresh_server, launch
+from classroom import Client, finish, server_with_lab1, start_example
 
-with fresh_server():
+with server_with_lab1():
     for terms in ["lab2 attempts=1 delay=40", "lab3 attempts=1 delay=500 loss=10"]:
         assert Client("prof").ask("ASSIGN", terms).startswith("TERMS")
 
     deadline = time.monotonic() + 70
     options = {"ann": "task=lab2", "bob": "task=lab3", "prof": "loss=100"}
-    controllers = [launch("balance.py", name, "60", option) for name, option in options.items()]
+    controllers = [
+        start_example("balance.py", name, "60", option) for name, option in options.items()
+    ]
     ann, bob, prof = [finish(each, deadline - time.monotonic()) for each in controllers]
 
 for done, summary in [

@@ -1,5 +1,6 @@
 // A whole class on the built server at once, over real sockets. Each student rams an end of the
-// rail through the longest delay, and then fetches the trace.
+// rail through the longest delay, and then fetches the trace. This one is in Stet, for its 300
+// tasks, so it can't use classroom.py to start the server.
 import exec
 import io
 import net

@@ -11,7 +11,7 @@ import tempfile
 examples = pathlib.Path(__file__).resolve().parent.parent / "examples"
 port = int(os.environ["PORT"])
 address = f"127.0.0.1:{port}"
-usual_roles = {"prof": 1, "ann": 0, "bob": 0}
+usual_roles = {"prof": 1, "ta": 1, "ann": 0, "bob": 0}
 
 
 def token(name):

@@ -173,7 +173,7 @@ type LatestRun = on_bench(Route) | archived(Record)
 fn LatestRun.link(self) -> Link {
   match self {
     :on_bench(route) => route.link
-    :archived(record) => record.link
+    :archived(record) => record.conditions().link
   }
 }
 

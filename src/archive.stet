@@ -15,6 +15,9 @@ pub const kept_runs = 200
 // Each student's runs are numbered from 1.
 pub type RunNumber = Int where it >= 1
 
+// A finished run, as it's saved. Its conditions are three loose fields, and not a `Conditions`,
+// because older data folders have them that way: `link` came first, and the fields with defaults
+// were added later. `new` and `conditions` convert between the two shapes.
 pub data Record {
   link: Link,
   ending: Ending,
@@ -22,6 +25,16 @@ pub data Record {
   knock: KnockSize = 0,
   launch: Launch = Launch {},
   attempt: Attempt? = none,  // This is none for a practice run.
+}
+
+pub fn Record.new(
+  conditions: Conditions,
+  ending: Ending,
+  take trace: Trace,
+  take attempt: Attempt?,
+) -> Record {
+  Conditions { link, knock, launch } = conditions
+  Record { link, ending, trace, knock, launch, attempt }
 }
 
 pub fn Record.conditions(self) -> Conditions {

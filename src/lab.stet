@@ -4,7 +4,6 @@ part privacy
 import shared_state { SharedState, Table, Visitor }
 import ./archive { Record, RunNumber }
 import ./cart
-import ./conditions { Conditions }
 import ./grading { Attempt, Setup, TaskName }
 import ./link { Link }
 import ./pole { Angle, Knock }
@@ -317,9 +316,7 @@ pub fn Lab.finished_run(edit self, student: Str, now: MonotonicTime) -> (RunNumb
   edit bench = @benches.at_to_edit(student)
   bench.run.catch_up(now)
   :ended(ending) = bench.run.phase else panic("a run that needs saving has ended")
-  Conditions { link, knock, launch } = bench.setup.conditions
-  attempt = bench.attempt()
-  (bench.number, Record { link, knock, launch, ending, trace: bench.run.trace, attempt })
+  (bench.number, Record(bench.setup.conditions, ending, bench.run.trace, bench.attempt()))
 }
 
 pub fn Lab.mark_saved(edit self, student: Str) {

@@ -128,7 +128,7 @@ fn start(student: Str, conditions: Conditions) -> Reply fails Refusal {
 fn start_task(student: Str, name: TaskName) -> Reply fails Refusal {
   // The run is on the terms of a task that's open, and is the next of the attempts that it allows.
   claim before Lab.start(_, _, setup, _, _, _) {
-    setup.attempt is some(attempt)
+    setup.planned_attempt is some(attempt)
       and attempt.task == name
       and any saved_task(asked) returned task {
         asked == name

@@ -23,8 +23,9 @@ pub fn Task.may_become(self, next: Task) -> Bool {
 // A student's attempts at each task are numbered from 1.
 pub data Attempt { task: TaskName, number: AttemptCount }
 
-// What a run was started with. `attempt` is the one that it will be, if it counts.
-pub data Setup { conditions: Conditions, attempt: Attempt? = none }
+// What a run was started with. A run on a task has the attempt that it may become, though it can
+// still end as practice.
+pub data Setup { conditions: Conditions, planned_attempt: Attempt? = none }
 
 // How an attempt went.
 pub data Score { run: RunNumber, balanced: Ticks }
@@ -34,13 +35,13 @@ pub fn Terms.next_setup(self, name: TaskName, used: Size) -> Setup? {
   claim (result is none) == (used >= @attempts)
   claim if result is some(setup) {
     setup.conditions == @conditions
-      and setup.attempt is some(attempt)
+      and setup.planned_attempt is some(attempt)
       and attempt.task == name
       and attempt.number == used + 1
   }
 
   if used >= @attempts { return none }
-  Setup { conditions: @conditions, attempt: Attempt { task: name, number: used + 1 } }
+  Setup { conditions: @conditions, planned_attempt: Attempt { task: name, number: used + 1 } }
 }
 
 // A line of the sheet. All three numbers are 0 for a student who has had no attempt.

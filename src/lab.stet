@@ -104,14 +104,18 @@ pub fn Lab.route(self, student: Str, number: RunNumber) -> Route? {
     bench = @benches.at(student)
     route.link == bench.setup.conditions.link
       and route.task_to_begin
-        == if bench.run.phase is :waiting { bench.setup.attempt?.task } else { none }
+        == if bench.run.phase is :waiting { bench.setup.planned_attempt?.task } else { none }
   }
 
   bench = try @benches.get(student)
   if bench.number != number { return none }
   Route {
     link: bench.setup.conditions.link,
-    task_to_begin: if bench.run.phase is :waiting { bench.setup.attempt?.task } else { none },
+    task_to_begin: if bench.run.phase is :waiting {
+      bench.setup.planned_attempt?.task
+    } else {
+      none
+    },
   }
 }
 
@@ -145,7 +149,7 @@ pub fn Lab.drive(
   // begun.
   claim if succeeds and result is :reading(_) {
     bench = @benches.at(student)
-    bench.setup.attempt is none or bench.run.rig.newest.sequence > 0
+    bench.setup.planned_attempt is none or bench.run.rig.newest.sequence > 0
   }
 
   // A command is refused exactly if it isn't for the student's latest run, or would leave a run on
@@ -225,9 +229,13 @@ fn Lab.bench_to_edit(edit self, student: Str, number: RunNumber) -> edit Bench f
 
 fn Bench.needs_saving(self, now: MonotonicTime) -> Bool { @run.has_ended_by(now) and not @is_saved }
 
-// What the run counts as, once it's over. This is none for practice.
-fn Bench.attempt(self) -> Attempt? {
-  if @run.has_begun() and @run.phase is not :ended(:shutdown) { @setup.attempt } else { none }
+// The attempt that the run counts as once it's over, which is none for practice.
+fn Bench.counted_attempt(self) -> Attempt? {
+  if @run.has_begun() and @run.phase is not :ended(:shutdown) {
+    @setup.planned_attempt
+  } else {
+    none
+  }
 }
 
 pub fn Lab.needs_saving(self, student: Str, now: MonotonicTime) -> Bool {
@@ -244,7 +252,7 @@ pub fn Lab.students_to_save(self, now: MonotonicTime) -> List<Text> {
 
 // Whether this is an attempt at the task that has ended, even if its minute ran out in silence.
 spec fn is_ended_attempt(bench: Bench, task: TaskName, now: MonotonicTime) -> Bool {
-  bench.setup.attempt?.task == task and match bench.run.phase {
+  bench.setup.planned_attempt?.task == task and match bench.run.phase {
     :waiting | :ended(:shutdown) => false
     :running(_) => run.ticks_by(bench.run, now) == 6000
     :ended(_) => bench.run.rig.newest.sequence > 0
@@ -275,7 +283,7 @@ pub fn Lab.unsaved_attempts(
 
   students.filter_map(student => {
     bench = try @benches.get(student)
-    if not bench.needs_saving(now) or bench.attempt()?.task != task { return none }
+    if not bench.needs_saving(now) or bench.counted_attempt()?.task != task { return none }
     (student, bench.number)
   })
 }
@@ -308,7 +316,7 @@ pub fn Lab.finished_run(edit self, student: Str, now: MonotonicTime) -> (RunNumb
   // shutdown.
   claim (old @benches).get(student) is some(was)
     and if was.run.rig.newest.sequence > 0 and result.1.ending is not :shutdown {
-      result.1.attempt == was.setup.attempt
+      result.1.attempt == was.setup.planned_attempt
     } else {
       result.1.attempt is none
     }
@@ -316,7 +324,7 @@ pub fn Lab.finished_run(edit self, student: Str, now: MonotonicTime) -> (RunNumb
   edit bench = @benches.at_to_edit(student)
   bench.run.catch_up(now)
   :ended(ending) = bench.run.phase else panic("a run that needs saving has ended")
-  (bench.number, Record(bench.setup.conditions, ending, bench.run.trace, bench.attempt()))
+  (bench.number, Record(bench.setup.conditions, ending, bench.run.trace, bench.counted_attempt()))
 }
 
 pub fn Lab.mark_saved(edit self, student: Str) {

@@ -5,7 +5,7 @@ part of actions
 
 spec fn asks_to_start(action: Action, setup: Setup) -> Bool {
   action
-    == if setup.attempt is some(attempt) {
+    == if setup.planned_attempt is some(attempt) {
       Action.start_task(attempt.task)
     } else {
       Action.start(setup.conditions)

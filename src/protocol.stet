@@ -177,7 +177,7 @@ spec fn started_text(number: Int, setup: Setup) -> [u8] {
   knock = if size == 0 { "" } else { " knock={size}" }
   position = if launch.position == 0 { "" } else { " position={launch.position}" }
   speed = if launch.speed == 0 { "" } else { " speed={launch.speed}" }
-  task = if setup.attempt is some(it) { " task={it.task}" } else { "" }
+  task = if setup.planned_attempt is some(it) { " task={it.task}" } else { "" }
   "STARTED run={number} delay={link.delay_ms} loss={link.loss}{knock}{position}{speed}{task}\n"
 }
 
@@ -189,7 +189,7 @@ pub fn format(reply: Reply) -> Text {
 
   match reply {
     :welcome(key) => "WELCOME {key}\n"
-    :started(number, Setup { conditions, attempt }) => {
+    :started(number, Setup { conditions, planned_attempt: attempt }) => {
       task = if attempt is some(it) { " task={it.task}" } else { "" }
       "STARTED run={number} {conditions.describe()}{task}\n"
     }

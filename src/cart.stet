@@ -22,7 +22,7 @@ pub type Push = Int where -max_push <= it <= max_push
 pub type Position = Int where -rail_end <= it <= rail_end
 type Velocity = Int where -max_speed <= it <= max_speed
 
-pub type Cart { pub readonly position: Position = 0, pub readonly velocity: Velocity = 0 }
+pub type Cart { pub readonly position: Position, pub readonly velocity: Velocity }
   // The cart is always on the rail, and can always stop on it.
   claim is_on_rail(@position) and is_on_rail(resting_place(@position, @velocity))
 
@@ -72,7 +72,7 @@ pub spec fn is_at_launch(cart: Cart, from: Launch) -> Bool {
   cart.position == from.position * 10_000 and cart.velocity == from.speed * 100
 }
 
-pub fn new(from: Launch = Launch {}) -> Cart {
+pub fn new(from: Launch) -> Cart {
   claim is_at_launch(result, from)
 
   Cart { position: from.position * units_per_mm, velocity: from.speed * velocity_per_mm_s }

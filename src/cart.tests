@@ -5,20 +5,20 @@ fn ram(edit cart: Cart, push: Push) {
 }
 
 test "a push of 1 m/s² covers half a meter in a second" {
-  var cart = new()
+  var cart = new(Launch {})
   for _ in 0..1000 / tick_ms { cart = cart.after_push(1000) else panic("there's room") }
   expect cart.position / units_per_mm == 505
 }
 
 test "a cart that's driven at an end stops within 10 cm of it" {
   push = each(100, 3000, max_push) * each(1, -1)
-  var cart = new()
+  var cart = new(Launch {})
   ram(edit cart, push)
   expect rail_end - 100 * units_per_mm < cart.position * push.sign() <= rail_end
 }
 
 test "the whole rail at full power stays on the rail" {
-  var cart = new()
+  var cart = new(Launch {})
   ram(edit cart, -1)
   expect cart.position < -rail_end + units_per_mm
   ram(edit cart, max_push)

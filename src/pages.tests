@@ -10,7 +10,7 @@ fn record_of(finished: Run) -> Record {
 // that 630 and 595, which is past the end.
 test "a short run's whole trace" {
   start = Clock.monotonic()
-  var ram = run.new(0)
+  var ram = run.centered(0)
   _ = ram.accept(Command { sequence: 3, push: 10_000 }, start)
   ram.catch_up(start + 360ms)
   _ = ram.accept(Command { sequence: 4, push: 5000 }, start + 360ms)
@@ -34,7 +34,7 @@ test "a short run's whole trace" {
 
 test "knocks are listed between the interventions and the samples" {
   start = Clock.monotonic()
-  var ram = run.new(0, [-800, 800, 800])
+  var ram = run.centered(0, [-800, 800, 800])
   _ = ram.accept(Command { sequence: 1, push: 10_000 }, start)
   ram.end(:stopped, start + 11s)
   lines = page(7, record_of(ram), 0).lines().map(each => "{each}")
@@ -46,7 +46,7 @@ test "knocks are listed between the interventions and the samples" {
 
 test "the pages of the longest trace are small, and have every line once" {
   start = Clock.monotonic()
-  var pest = run.new(40, List.filled(11, -2000)), sequence = Int.max_value() - 100_000
+  var pest = run.centered(40, List.filled(11, -2000)), sequence = Int.max_value() - 100_000
   _ = pest.accept(Command { sequence: 1, push: -20 }, start)
   for tick in 1200..trace.run_ticks {
     now = start + 10ms * tick

@@ -25,7 +25,7 @@ pub type Rig {
   claim every method { @newest.sequence >= old @newest.sequence }
 
 // The cart is already rolling, so the pole feels nothing of its launch.
-pub fn new(tilt: Angle, launch: Launch = Launch {}) -> Rig {
+pub fn new(tilt: Angle, launch: Launch) -> Rig {
   Rig { cart: cart.new(launch), pole: pole.at_rest(tilt) }
 }
 

@@ -1,9 +1,12 @@
+// A rig whose cart is at rest in the middle.
+fn centered(tilt: Angle) -> Rig { new(tilt, Launch {}) }
+
 fn Rig.tick_for(edit self, ticks: Int) {
   for _ in 0..ticks { _ = @tick() }
 }
 
 test "an old or repeated command doesn't reach the motor" {
-  var rig = new(0)
+  var rig = centered(0)
   expect rig.accept(Command { sequence: 0, push: 900 }) is :stale
   expect rig.accept(Command { sequence: 5, push: 100 }) is :applied
   expect rig.accept(Command { sequence: each(4, 5), push: 900 }) is :stale
@@ -13,7 +16,7 @@ test "an old or repeated command doesn't reach the motor" {
 }
 
 test "the guardian stops a cart whose student has gone silent, and holds it there" {
-  var rig = new(0)
+  var rig = centered(0)
   expect rig.accept(Command { sequence: 1, push: 2000 }) is :applied
   rig.tick_for(300)
   expect rig.is_guardian_driving and rig.cart.velocity == 0
@@ -21,7 +24,7 @@ test "the guardian stops a cart whose student has gone silent, and holds it ther
 }
 
 test "only a new command that leaves room takes the motor back" {
-  var rig = new(0)
+  var rig = centered(0)
   _ = rig.accept(Command { sequence: 1, push: 2000 })
   while not rig.is_guardian_driving { _ = rig.tick() }
 
@@ -36,7 +39,7 @@ test "only a new command that leaves room takes the motor back" {
 }
 
 test "the pole feels the braking, whichever command it replaced" {
-  var rig = new(0)
+  var rig = centered(0)
   _ = rig.accept(Command { sequence: 1, push: cart.max_push })
   while not rig.is_guardian_driving { _ = rig.tick() }
 
@@ -48,9 +51,9 @@ test "the pole feels the braking, whichever command it replaced" {
 }
 
 test "readings are rounded to the nearest 5" {
-  expect [2, 3, -2, -3, 3142].map(tilt => Int(new(tilt).read().angle)) == [0, 5, 0, -5, 3140]
+  expect [2, 3, -2, -3, 3142].map(tilt => Int(centered(tilt).read().angle)) == [0, 5, 0, -5, 3140]
 
-  var rig = new(0)
+  var rig = centered(0)
   side = each(1, -1)
   _ = rig.accept(Command { sequence: 1, push: 1000 * side })
   rig.tick_for(6)  // 2.1 mm

@@ -61,7 +61,7 @@ pub spec fn ticks_by(run: Run, now: MonotonicTime) -> Int {
 }
 
 // The pole gets one of `planned_knocks` every 5 seconds, for as long as they last.
-pub fn new(tilt: Angle, planned_knocks: [Knock] = [], launch: Launch = Launch {}) -> Run {
+pub fn new(tilt: Angle, planned_knocks: [Knock], launch: Launch) -> Run {
   claim result.planned_knocks == planned_knocks
 
   // The cart is at its launch, which has cost no effort, and which the pole hasn't felt.

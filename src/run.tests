@@ -1,5 +1,8 @@
 import ./trace { Intervention }
 
+// A run whose cart begins at rest in the middle.
+pub fn centered(tilt: Angle, knocks: [Knock] = []) -> Run { new(tilt, knocks, Launch {}) }
+
 fn Run.drive(edit self, sequence: rig.Sequence, push: cart.Push, now: MonotonicTime) -> Verdict {
   @catch_up(now)
   @accept(Command { sequence, push }, now)
@@ -7,7 +10,7 @@ fn Run.drive(edit self, sequence: rig.Sequence, push: cart.Push, now: MonotonicT
 
 test "the clock starts at the first command, and stops a minute later" {
   start = Clock.monotonic()
-  var run = new(40)
+  var run = centered(40)
   run.catch_up(start + 1h)
   expect run.trace.elapsed == 0
 
@@ -22,7 +25,7 @@ test "the clock starts at the first command, and stops a minute later" {
 
 test "a controller that sees only the coarse readings can balance for the whole run" {
   start = Clock.monotonic()
-  var run = new(each(50, -20)), before = run.rig.read(), speed = 0, spin = 0
+  var run = centered(each(50, -20)), before = run.rig.read(), speed = 0, spin = 0
   for step in 0..3000 {
     run.catch_up(start + 20ms * step)
     seen = run.rig.read()
@@ -41,7 +44,7 @@ test "a controller that sees only the coarse readings can balance for the whole 
 // over, and for a few ticks after that.
 test "the guardian's time doesn't score, even while the pole is still balanced" {
   start = Clock.monotonic()
-  var run = new(40)
+  var run = centered(40)
   _ = run.drive(1, 392, start)
   while not run.rig.is_guardian_driving { run.tick() }
   takeover = run.trace.elapsed - 1
@@ -56,7 +59,7 @@ test "the guardian's time doesn't score, even while the pole is still balanced" 
 // After 34 ticks at full power there's room to brake, but none for another push.
 test "an intervention that begins as a command arrives names that command" {
   start = Clock.monotonic()
-  var run = new(0)
+  var run = centered(0)
   _ = run.drive(1, 10_000, start)
   expect run.drive(5, 7000, start + 340ms) is :braking
   expect run.drive(6, 8000, start + 360ms) is :braking
@@ -68,7 +71,7 @@ test "an intervention that begins as a command arrives names that command" {
 
 test "a knock comes just before the tick that begins at 5 s, and every 5 s after" {
   start = Clock.monotonic()
-  var run = new(0, [-800, 800, 800])
+  var run = centered(0, [-800, 800, 800])
   _ = run.drive(1, 0, start)
   run.catch_up(start + 5009ms)
   expect run.rig.pole.milliradians() == 0 and run.trace.knocks.is_empty()
@@ -82,7 +85,7 @@ test "a knock comes just before the tick that begins at 5 s, and every 5 s after
 
 test "knocks don't touch the cart, and come under the guardian too" (push: cart.Push) {
   start = Clock.monotonic()
-  var knocked = new(40, List.filled(11, pole.max_knock)), calm = new(40)
+  var knocked = centered(40, List.filled(11, pole.max_knock)), calm = centered(40)
   expect knocked.drive(1, push, start) == calm.drive(1, push, start)
   for second in 1..=60 {
     knocked.catch_up(start + 1s * second)
@@ -96,7 +99,7 @@ test "knocks don't touch the cart, and come under the guardian too" (push: cart.
 
 test "a launched cart waits for the first command, and then rolls without the pole feeling it" {
   start = Clock.monotonic()
-  var rolling = new(40, launch: Launch { position: 200, speed: -500 }), still = new(40)
+  var rolling = new(40, [], Launch { position: 200, speed: -500 }), still = centered(40)
   expect rolling.drive(0, 0, start) is :stale
   expect rolling.drive(1, 0, start + 1h) is :applied and still.drive(1, 0, start + 1h) is :applied
   expect rolling.rig.read().position == 200
@@ -110,7 +113,7 @@ test "a launched cart waits for the first command, and then rolls without the po
 test "a launch with no room to spare needs the guardian from its first command" {
   start = Clock.monotonic()
   side = each(1, -1)
-  var run = new(40, launch: Launch { position: 765 * side, speed: 3000 * side })
+  var run = new(40, [], Launch { position: 765 * side, speed: 3000 * side })
   expect run.drive(1, 0, start) is :braking
   run.catch_up(start + 1s)
   expect run.rig.cart.position == cart.rail_end * side and run.rig.cart.velocity == 0
@@ -123,7 +126,11 @@ test "a launch with no room to spare needs the guardian from its first command" 
 type Step { wait_ms: u8, sequence_change: Int where -2 <= it <= 5, push: cart.Push }
 
 test "the trace accounts for every verdict, and ignores stale commands" (steps: List<Step>) {
-  var now = Clock.monotonic(), run = new(40), without_stale = new(40), highest = 0, replaced = 0
+  var now = Clock.monotonic()
+  var run = centered(40)
+  var without_stale = centered(40)
+  var highest = 0
+  var replaced = 0
   for step in steps {
     now += Duration.from_ms(step.wait_ms)
     run.catch_up(now)

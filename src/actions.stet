@@ -100,7 +100,7 @@ pub fn perform(roster: Roster, student: Str, action: Action) -> Reply? fails Ref
     :review(owner, number, from_line) => review(owner, number, from_line)
   }
 
-  if reply is some(:ended(_, _)) and not saving.wait_for_save(student) { fail :not_saved }
+  if reply is some(:ended(_, _)) and not saving.wait_for_run(student) { fail :not_saved }
   reply
 }
 
@@ -121,7 +121,7 @@ fn is_for_instructors(action: Action) -> Bool {
 // ## Starting a run
 
 fn start(student: Str, conditions: Conditions) -> Reply fails Refusal {
-  if not saving.wait_for_save(student) { fail :not_saved }
+  if not saving.wait_for_run(student) { fail :not_saved }
   set_up(student, Setup { conditions })
 }
 
@@ -141,11 +141,11 @@ fn start_task(student: Str, name: TaskName) -> Reply fails Refusal {
   }
 
   // The attempts are counted after the wait, so one that has just ended isn't missed.
-  claim before Archive.scores_of { saving.wait_for_save(student) returned true }
+  claim before Archive.scores_of { saving.wait_for_run(student) returned true }
 
   task = saved_task(name)
   if task.is_closed { fail :closed }
-  if not saving.wait_for_save(student) { fail :not_saved }
+  if not saving.wait_for_run(student) { fail :not_saved }
   used = database.state().scores_of(name, student).size
   set_up(student, task.terms.next_setup(name, used) else fail :no_attempts)
 }
@@ -267,7 +267,7 @@ fn list_runs(student: Str) -> Reply {
 // Only a run that's on disk is shown, so what a student has seen can't be lost.
 fn fetch_trace(student: Str, number: RunNumber, from_line: Size) -> Reply fails Refusal {
   is_on_bench = shared_state.read(Benches, all => all.is_on_bench(student, number))
-  if is_on_bench and not saving.wait_for_save(student) { fail :not_saved }
+  if is_on_bench and not saving.wait_for_run(student) { fail :not_saved }
   if database.state().record(student, number) is some(record) {
     return :page(number, record, from_line)
   }

@@ -58,9 +58,9 @@ spec fn is_page_asked_for(action: Action, number: RunNumber, record: Record, fro
 
 // Whether the student's run was found to be saved, after anything that could have ended it.
 spec fn saw_run_saved(student: Str) -> Bool {
-  saving.wait_for_save(student) returned true
-    and (after Lab.drive returned _ { saving.wait_for_save(student) returned true })
-    and (after Lab.stop returned _ { saving.wait_for_save(student) returned true })
+  saving.wait_for_run(student) returned true
+    and (after Lab.drive returned _ { saving.wait_for_run(student) returned true })
+    and (after Lab.stop returned _ { saving.wait_for_run(student) returned true })
 }
 
 // Whether the run was found not to be the student's latest, or was on their bench and has been

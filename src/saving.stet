@@ -13,28 +13,30 @@ import ./pending { Pending }
 
 const max_wait = 1s
 const work_added = tasks.Notify.new()
-const run_saved = tasks.Notify.new()
-const any_run_saved = tasks.Notify.new()
-const task_saved = tasks.Notify.new()
+
+// Each of the three waits below has its own way to be woken.
+const run_waiters = tasks.Notify.new()      // For each student, when their run is saved.
+const task_waiters = tasks.Notify.new()     // For each task, when its change is saved.
+const attempt_waiters = tasks.Notify.new()  // All together, when anyone's run is saved.
 
 type Unsaved = run(student: Text) | task(TaskName)
 
 // If the student's run has ended, waits for it to be saved. Returns false if that takes too long.
-pub fn wait_for_save(student: Str) -> Bool {
+pub fn wait_for_run(student: Str) -> Bool {
   claim if result { last Lab.needs_saving(_, student, _) returned false }
 
-  if not needs_saving(student) { return true }
+  if not has_unsaved_run(student) { return true }
   work_added.wake_all()
-  run_saved.derive_from_text(student).wait_until(max_wait, () => not needs_saving(student))
+  run_waiters.derive_from_text(student).wait_until(max_wait, () => not has_unsaved_run(student))
 }
 
 // The same, for a task that's being set or closed.
 pub fn wait_for_task(name: TaskName) -> Bool {
   claim if result { last pending.Changes.has(_, name) returned false }
 
-  if not is_pending(name) { return true }
+  if not has_unsaved_change(name) { return true }
   work_added.wake_all()
-  task_saved.derive_from_text(name).wait_until(max_wait, () => not is_pending(name))
+  task_waiters.derive_from_text(name).wait_until(max_wait, () => not has_unsaved_change(name))
 }
 
 // The same, for the attempts at a task that these students have ended by now. It doesn't wait for
@@ -56,7 +58,7 @@ pub fn wait_for_attempts(task: TaskName, students: [Text]) -> Bool {
   ended = shared_state.read(Benches, all => all.unsaved_attempts(task, students, Clock.monotonic()))
   if are_saved(ended) { return true }
   work_added.wake_all()
-  any_run_saved.wait_until(max_wait, () => are_saved(ended))
+  attempt_waiters.wait_until(max_wait, () => are_saved(ended))
 }
 
 // Runs until it's canceled. It looks every second, since a run can end while its student is silent.
@@ -73,7 +75,7 @@ pub fn end_and_save_all() -> Bool {
   save_all()
 }
 
-fn needs_saving(student: Str) -> Bool {
+fn has_unsaved_run(student: Str) -> Bool {
   shared_state.read(Benches, all => all.needs_saving(student, Clock.monotonic()))
 }
 
@@ -81,7 +83,7 @@ fn are_saved(runs: [(Text, RunNumber)]) -> Bool {
   shared_state.read(Benches, all => all.has_saved(runs))
 }
 
-fn is_pending(name: TaskName) -> Bool { shared_state.read(Pending, all => all.has(name)) }
+fn has_unsaved_change(name: TaskName) -> Bool { shared_state.read(Pending, all => all.has(name)) }
 
 fn all_unsaved() -> List<Unsaved> {
   students = shared_state.read(Benches, all => all.students_to_save(Clock.monotonic()))
@@ -126,8 +128,8 @@ fn save_run(student: Str) {
   archive.save(student, number, record)
   shared_state.change(Benches, (all, tx) => {
     all.mark_saved(student)
-    tx.wake_all(run_saved.derive_from_text(student))
-    tx.wake_all(any_run_saved)
+    tx.wake_all(run_waiters.derive_from_text(student))
+    tx.wake_all(attempt_waiters)
   })
 }
 
@@ -140,6 +142,6 @@ fn save_task(name: TaskName) {
   archive.save_task(name, shared_state.read(Pending, all => all.task(name)))
   shared_state.change(Pending, (all, tx) => {
     all.mark_saved(name)
-    tx.wake_all(task_saved.derive_from_text(name))
+    tx.wake_all(task_waiters.derive_from_text(name))
   })
 }

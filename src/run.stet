@@ -27,10 +27,6 @@ pub type Run {
   claim @phase is :ended(_) or (@phase is :waiting) == (@rig.newest.sequence == 0)
   claim every method { @planned_knocks == old @planned_knocks }
 
-pub spec fn takeovers(before: Rig, after: Rig) -> Int {
-  if after.is_guardian_driving and not before.is_guardian_driving { 1 } else { 0 }
-}
-
 // Whether the guardian's latest spell, and nothing else in the list, has gained this many ticks and
 // replaced commands. If it has only just taken over, that spell is a new one, which starts then and
 // names the newest command.
@@ -154,7 +150,6 @@ fn Run.tick(edit self) {
   }
 
   // A takeover is always recorded, with its time and the command that was cut off.
-  claim @trace.interventions.size == old @trace.interventions.size + takeovers(old @rig, @rig)
   claim if @rig.is_guardian_driving {
     records_spell(old self, self, ticks: 1, replaced: 0)
   } else {
@@ -202,7 +197,6 @@ pub fn Run.accept(edit self, command: Command, now: MonotonicTime) -> Verdict {
     @rig.is_guardian_driving and @trace.interventions.last() is some(last) and last.replaced > 0
   }
 
-  claim @trace.interventions.size == old @trace.interventions.size + takeovers(old @rig, @rig)
   claim if result is :braking {
     records_spell(old self, self, ticks: 0, replaced: 1)
   } else {

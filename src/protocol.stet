@@ -6,11 +6,11 @@ import ./cart { LaunchPosition, LaunchSpeed, Push }
 import ./conditions { Conditions, KnockSize }
 import ./grading { AttemptCount, Mark, Setup, Task, TaskName, Terms }
 import ./link { DelayMs, Link, Percent }
-import ./pages
 import ./rig { Command, Reading, Sequence, Verdict }
 import ./run { Ending }
-import ./sheet
+import ./sheet_pages
 import ./trace { Ticks, milliseconds }
+import ./trace_pages
 
 pub const max_request_size = 512
 
@@ -184,8 +184,11 @@ spec fn started_text(number: Int, setup: Setup) -> [u8] {
 pub fn format(reply: Reply) -> Text {
   claim if reply is :started(number, setup) { result == started_text(number, setup) }
   claim if reply is :reading(feedback) { result == reading_text(feedback) }
-  claim if reply is :page(number, record, from) { pages.is_page(result, number, record, from) }
-  claim if reply is :sheet(task, marks, from) { sheet.is_page(result, task, marks, from) }
+  claim if reply is :page(number, record, from) {
+    trace_pages.is_page(result, number, record, from)
+  }
+
+  claim if reply is :sheet(task, marks, from) { sheet_pages.is_page(result, task, marks, from) }
 
   match reply {
     :welcome(key) => "WELCOME {key}\n"
@@ -201,8 +204,8 @@ pub fn format(reply: Reply) -> Text {
     :ended(number, ending) => "ENDED run={number} why={ending.name}\n"
     :saved(first, last) => "SAVED first={first} last={last}\n"
     :none_saved => "SAVED none\n"
-    :page(number, record, from_line) => pages.page(number, record, from_line)
-    :sheet(task, marks, from_line) => sheet.page(task, marks, from_line)
+    :page(number, record, from_line) => trace_pages.page(number, record, from_line)
+    :sheet(task, marks, from_line) => sheet_pages.page(task, marks, from_line)
     :terms(name, Task { terms, is_closed }) => {
       state = if is_closed { "closed" } else { "open" }
       "TERMS task={name} state={state} attempts={terms.attempts} "

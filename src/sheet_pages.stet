@@ -2,7 +2,7 @@
 must only panic explicitly
 
 import ./grading { Mark, TaskName }
-import ./pages { max_body_size }
+import ./trace_pages { max_body_size }
 import ./trace { milliseconds }
 
 // The lines as README.md gives them. A tick is 10 ms.

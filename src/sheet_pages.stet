@@ -2,7 +2,7 @@
 must only panic explicitly
 
 import ./grading { Mark, TaskName }
-import ./trace_pages { max_body_size }
+import ./paging
 import ./trace { milliseconds }
 
 // The lines as README.md gives them. A tick is 10 ms.
@@ -29,17 +29,13 @@ pub spec fn is_page(text: [u8], task: Str, marks: [Mark], from: Int) -> Bool {
 pub fn page(task: TaskName, marks: [Mark], from: Size) -> Text {
   claim is_page(result, task, marks, from)
 
-  var body = "", next = from
-  while next < marks.size {
-    invariant from <= next <= max(from, marks.size) and body == lines_text(marks, from, next)
-
-    text = line(marks[next])
-    if next > from and body.size + text.size > max_body_size { break }
-    body.add(text)
-    next += 1
+  var filled = paging.starting_at(from)
+  while filled.next < marks.size and filled.add(line(marks[filled.next])) {
+    invariant filled.from == from <= filled.next <= max(from, marks.size)
+    invariant filled.body == lines_text(marks, from, filled.next)
   }
 
-  "SHEET task={task} from={from} next={next} lines={marks.size}\n{body}"
+  filled.text("SHEET task={task}", marks.size)
 }
 
 fn line(mark: Mark) -> Text {

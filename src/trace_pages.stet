@@ -4,11 +4,9 @@ must only panic explicitly
 
 import ./archive { Record, RunNumber }
 import ./cart
+import ./paging
 import ./pole { Knock }
 import ./trace { Intervention, Sample, milliseconds }
-
-// With its heading, a page fits in 1,200 bytes, which any path carries without fragments.
-pub const max_body_size = 1100
 
 pub fn line_count(record: Record) -> Int {
   1 + record.trace.interventions.size + record.trace.knocks.size + record.trace.samples.size
@@ -72,23 +70,19 @@ pub fn page(number: RunNumber, record: Record, from: Size) -> Text {
   claim is_page(result, number, record, from)
 
   lines = line_count(record)
-  var body = "", next = from
-  while next < lines {
-    invariant from <= next <= max(from, lines) and body == lines_text(record, from, next)
-
-    text = line(record, next)
-    if body.size + text.size > max_body_size { break }
-    body.add(text)
-    next += 1
+  var filled = paging.starting_at(from)
+  while filled.next < lines and filled.add(line(record, filled.next)) {
+    invariant filled.from == from <= filled.next <= max(from, lines)
+    invariant filled.body == lines_text(record, from, filled.next)
   }
 
-  "PAGE run={number} from={from} next={next} lines={lines}\n{body}"
+  filled.text("PAGE run={number}", lines)
 }
 
 fn line(record: Record, index: Size) -> Text {
   require index < line_count(record)
   claim result == line_text(record, index)
-  claim result.size <= max_body_size
+  claim result.size <= paging.max_body_size
 
   (interventions, knocks) = (record.trace.interventions, record.trace.knocks)
   if index == 0 { return summary_line(record) }

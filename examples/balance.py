@@ -69,20 +69,29 @@ class Controller:
         self.push = round(max(-MAX_PUSH, min(MAX_PUSH, push)))
 
 
+def give_up_time(elapsed, run_clock):
+    """When to give up on a full run, in seconds since our first command.
+
+    The run's clock only starts when a command arrives, so delay and loss leave it behind ours. If it
+    shows `run_clock` when ours shows `elapsed`, the run has RUN_SECONDS - run_clock to go. We drive
+    for that long, and then a little longer, to hear that it has ended.
+    """
+    return elapsed + RUN_SECONDS - run_clock + PATIENCE
+
+
 def drive(lab, key, run, seconds):
+    """Sends a command every PERIOD, for that many seconds or until the run ends."""
     controller = Controller()
     start = time.monotonic()
-
-    # A run's clock starts when a command first arrives, so only the server can say when it's up.
     is_full = seconds >= RUN_SECONDS
-    if is_full:
-        seconds = RUN_SECONDS + PATIENCE
+    stop_at = give_up_time(elapsed=0, run_clock=0) if is_full else seconds
 
     seq = 0
-    while seq < round(seconds / PERIOD):
+    while seq < round(stop_at / PERIOD):
         seq += 1
+        elapsed = seq * PERIOD  # by the end of this command's turn
         lab.send(f"DRIVE {key} {run} {seq} {controller.push}".encode())
-        for reply in receive(lab, start + seq * PERIOD):
+        for reply in receive(lab, start + elapsed):
             if reply.startswith("ENDED"):
                 return
             if reply.startswith("ERR closed"):
@@ -91,7 +100,7 @@ def drive(lab, key, run, seconds):
                 seen = fields(reply)
                 controller.update(int(seen["t"]), int(seen["position"]), int(seen["angle"]))
                 if is_full:
-                    seconds = seq * PERIOD + RUN_SECONDS - int(seen["t"]) / 1000 + PATIENCE
+                    stop_at = give_up_time(elapsed, run_clock=int(seen["t"]) / 1000)
 
 
 def print_trace(lab, key, run):

@@ -213,6 +213,7 @@ fn drive(student: Str, number: RunNumber, command: Command) -> Reply? fails Refu
   }
 
   claim before deliver { Link.carry.calls.size == 1 and last Link.carry returned true }
+  claim before Lab.drive { Link.carry.calls.size == 1 and last Link.carry returned true }
   claim never uses Lab.drive except [deliver]
   claim if succeeds {
     (result is not none) == (Link.carry.calls.size == 2 and last Link.carry returned true)

@@ -42,8 +42,8 @@
 **Saving**
 - A shutdown ends and saves the runs in progress. A crash loses any run that isn't on disk yet, and
   its number is used again. So no later sheet counts an attempt that was lost that way.
-- A request waits up to a second for the disk before it gets `ERR not_saved`. While a student's
-  finished run can't be saved, they can't start another.
+- STOP waits up to a second for its run to be saved, and MARKS for the attempts that had ended, before
+  it gets `ERR not_saved`. While a student's finished run can't be saved, they can't start another.
 - While an ASSIGN or a CLOSE waits for the disk, a START or a first DRIVE on that task gets
   `ERR not_saved` too, so nobody begins an attempt meanwhile. The server keeps trying, and a crash
   before it succeeds forgets the request.

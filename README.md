@@ -1,76 +1,107 @@
 # Remote Pendulum Lab
 
-A UDP server that gives each student of a control course a simulated cart and pole to balance.
-A student's controller sends motor commands and gets coarse readings back, through extra delay and
-loss if they ask for it. A guardian brakes the cart at the last moment at which it can still stop on
-the rail. Afterward the student fetches a trace of their balance time, effort and interventions.
-An instructor can set graded tasks, review the attempts at them, and fetch a mark sheet.
+This lab is for an online control course, in which each student needs a pole to balance on a
+motorized cart. It's a UDP server that simulates one for each of them. A student's controller sends
+motor commands and gets coarse readings back, through extra delay and loss if they ask for it. A
+guardian brakes the cart at the last moment at which it can still stop on the rail.
 
-## Running it
+One try at balancing is a **run**, and afterward the student fetches its **trace**, which shows their
+balance time, their effort and the guardian's interventions. An instructor can set a graded **task**,
+review the students' **attempts** at it, and fetch a sheet of their marks.
 
-    stet build
-    token=$(python3 -c 'import secrets; print(secrets.token_hex(16))')
-    prof=$(python3 -c 'import secrets; print(secrets.token_hex(16))')
-    printf 'ann 0 %s\nprof 1 %s\n' $token $prof > roster
-    tmp/main --listen 127.0.0.1:7000 --roster roster --data data &
-    sleep 1
-    examples/balance.py 127.0.0.1:7000 $token 5 delay=40 loss=10
+## Making a run
+
+Build the server, and start it with one student, ann, and one instructor, prof:
+
+    $ stet build
+    $ token=$(python3 -c 'import secrets; print(secrets.token_hex(16))')
+    $ prof=$(python3 -c 'import secrets; print(secrets.token_hex(16))')
+    $ printf 'ann 0 %s\nprof 1 %s\n' $token $prof > roster
+    $ tmp/main --listen 127.0.0.1:7000 --roster roster --data data > server.log 2>&1 &
+    $ sleep 1
 
 The roster is an ordinary file with a line `NAME ROLE TOKEN` for each person, and is read at
 startup. Role 1 is an instructor, and any other is a student. Runs are filed by name, so the server
 won't start if a name is on two lines. Give each person a random token. Nothing is encrypted, so
 whoever can read someone's datagrams can act as them.
 
-examples/balance.py is a small controller that students can start from. If its START gets BUSY, it
-names the run that's in the way and exits with 1. Add `--stop-old` to its options to have it stop
-that run instead, even if it's an attempt. Given 60 seconds or more, it drives until the run's time
-is up.
+examples/balance.py is a small controller that students can start from. Have it balance ann's pole
+for 5 seconds, with 40 ms of delay and 10% loss. It then prints the run's trace:
 
-**Use a new data folder for each class.** Data stays under its student's name when they leave the
-roster, so a later student with that name would get their traces, marks and used attempts. A folder
-from an older version of the server still opens, but that version can't open it again afterward.
+    $ examples/balance.py 127.0.0.1:7000 $token 5 delay=40 loss=10 > tmp/trace
+    $ head -n 3 tmp/trace
+    summary why=stopped ms=4980 balance_ms=4980 guardian_ms=0 effort=1246 interventions=0 delay=40 loss=10
+    sample 50 0 -25 0 student
+    sample 100 0 -25 -550 student
 
-**A ninth login cuts off the first,** even if that one is driving an attempt. A person can be logged
-in from 8 addresses, and each call of an example script logs in from a new one.
+Your times, effort and samples will differ, since the pole's first lean and the lost datagrams are
+random. Here `balance_ms` equals `ms`, so the pole stayed up for the whole run.
 
-One core kept up with 500 students sending 50 commands a second, in 70 MB. It saturated at about
-45,000 commands a second, and beyond that datagrams are late or dropped.
-
-**Memory.** Saved runs are all held in memory, at about 11 KB for a typical full minute. Each
-student keeps their newest 200 runs and every attempt, so allow 2.2 MB a student, and 11 KB for each
-attempt that the tasks give them. For a class of 500, that's 1.1 GB, and 55 MB more for each task of
-10 attempts. A run that keeps calling the guardian takes ten times the usual room or more. Leave
-room to spare: if the runs outgrow memory, saves and requests fail for everyone until the server is
-restarted with more. **Restarting a server that's short of memory loses the finished attempts that
-it couldn't save.**
+Given 60 seconds or more, the controller drives until the run's time is up. If the student has
+another run that hasn't ended, it names that run and exits with 1. Add `--stop-old` to its options to
+have it stop that run instead, even if it's an attempt.
 
 ## Grading a task
 
 examples/instructor.py does an instructor's part. With the server above, set a task that allows two
-attempts, with 40 ms of delay and knocks of 800 mrad/s:
+attempts, with 40 ms of delay and knocks to the pole of 800 mrad/s:
 
     $ examples/instructor.py 127.0.0.1:7000 $prof assign lab1 attempts=2 delay=40 knock=800
     TERMS task=lab1 state=open attempts=2 delay=40 loss=0 knock=800
 
-A student makes an attempt by naming the task. They can practice as often as they like by giving
-`delay=40 knock=800` instead.
+A student makes an attempt by naming the task, and this one takes a minute. They can practice as
+often as they like by giving `delay=40 knock=800` instead.
 
-    $ examples/balance.py 127.0.0.1:7000 $token 60 task=lab1
+    $ examples/balance.py 127.0.0.1:7000 $token 60 task=lab1 > tmp/attempt
 
 At the deadline, close the task and print the sheet as CSV. An attempt that's under way still
-counts, so the marks are final a little over a minute after the close. **A restart in that minute
-takes away any attempt that's under way, with no retake.**
+counts, so the marks are final a little over a minute after the close.
 
     $ examples/instructor.py 127.0.0.1:7000 $prof close lab1
     TERMS task=lab1 state=closed attempts=2 delay=40 loss=0 knock=800
     $ examples/instructor.py 127.0.0.1:7000 $prof sheet lab1
     student,used,best_ms,run
-    ann,1,41200,2
+    ann,1,6080,2
 
-If the disk can't take a finished attempt, it prints no sheet and exits with 1. The last column is
-the run that earned the mark. To read its trace:
+So ann has used one attempt, and her mark is 6080 ms out of 60000. That number varies, but will be
+near 6000, because the example controller can't take such knocks. Its pole falls after the first,
+which comes at 5 seconds. If the disk can't take a finished attempt, the script prints no sheet and
+exits with 1.
 
-    $ examples/instructor.py 127.0.0.1:7000 $prof review ann 2
+The last column is the run that earned the mark, and an instructor can read its trace. The times,
+the effort and the count of interventions vary here too.
+
+    $ examples/instructor.py 127.0.0.1:7000 $prof review ann 2 > tmp/review
+    $ head -n 1 tmp/review
+    summary why=time_up ms=60000 balance_ms=6080 guardian_ms=10640 effort=436977 interventions=64 delay=40 loss=0 knock=800 task=lab1 attempt=1
+
+When you've finished, stop the server:
+
+    $ kill $!
+
+## Before you run a class
+
+- **Use a new data folder for each class.** Data stays under its student's name when they leave the
+  roster, so a later student with that name would get their traces, marks and used attempts. A folder
+  from an older version of the server still opens, but that version can't open it again afterward.
+- **Near the end of the rail, luck can decide a mark.** The pole's first lean is random, and there may
+  be no room to catch one that leans toward the end. At `position=1150 delay=40`, 10 of the example
+  controller's 20 runs fell at once. So try a task's terms several times before you set it.
+- **A ninth login cuts off the first,** even if that one is driving an attempt. A person can be logged
+  in from 8 addresses, and each call of an example script logs in from a new one.
+- **Don't restart the server in the minute after you close a task.** That takes away any attempt
+  that's under way, with no retake.
+- **Leave the server memory to spare.** If the saved runs outgrow it, saves and requests fail for
+  everyone until the server is restarted with more, and that restart loses the finished attempts that
+  it couldn't save.
+
+Saved runs are all held in memory, at about 11 KB for a typical full minute. Each student keeps their
+newest 200 runs and every attempt, so allow 2.2 MB a student, and 11 KB for each attempt that the
+tasks give them. For a class of 500, that's 1.1 GB, and 55 MB more for each task of 10 attempts. A
+run that keeps calling the guardian takes ten times the usual room or more.
+
+One core kept up with 500 students sending 50 commands a second, in 70 MB. It saturated at about
+45,000 commands a second, and beyond that datagrams are late or dropped.
 
 ## The rig
 
@@ -201,111 +232,113 @@ A refusal is `ERR` and one of these words:
 
 ## What's proved and what's tested
 
-These rules are proved for any requests at any times, apart from the parts that they call tested.
-Two gaps run through all of them:
-- They say what's true of an answer, and not that you get one. That a good request is carried out
-  and answered, and isn't refused or lost to a panic, is only tested.
-- They begin once a request has been read. Reading its words and numbers is only tested.
+The three rules of SPEC.md are all proved, for any requests at any times.
+
+| The rule | What's proved | What's only tested |
+|-|-|-|
+| A command that would leave too little braking room is replaced by braking, and reported. | A new command is replaced exactly when one tick of it would leave too little room, and both its reading and the trace say so. A held command is cut off by the same test. | That the reading is sent, and that the trace can be fetched. |
+| An old or repeated sequence number never drives the motor. | Such a command changes nothing. In each tick, the motor either brakes or obeys the command with the highest number. | That the number is read rightly from the datagram. |
+| Time under the guardian never counts toward the score. | A tick under the guardian adds nothing to the score or the effort, and any other tick scores if the pole is balanced. | How the pole swings, and when it counts as balanced. |
+
+Every proof here has three limits:
+- It says what's true of an answer, and not that you get one. It's only tested that a good request is
+  carried out and answered, and isn't refused or lost to a panic.
+- It begins once a request has been read. Reading its words and numbers is only tested.
+- It trusts Stet's libraries, and *saved* means that Stet's store has accepted something. It's only
+  tested that it's then on disk, and survives restarts, crashes and a bad disk.
+
+### What else is proved
 
 **The rig**
-- The cart is always on the rail, and can always stop on it.
-- A position and a speed that are in range are allowed as a start exactly when the cart could stop
-  from there.
+- The cart is always on the rail, and can always stop on it. A position and a speed that are in range
+  are allowed as a start exactly when it could stop from there.
 - A new run's cart has just that position and speed, with no effort spent and the pole at rest.
-  Nothing moves until a command starts the clock.
-- A new command is replaced by braking exactly when one tick of it would leave too little room to
-  stop. A held command is cut off by the same test.
-- A command whose sequence number isn't higher than all the run's earlier ones changes nothing. In
-  each tick the motor either brakes or obeys the command with the highest number.
+  Nothing moves until a command starts the clock, which then keeps real time for up to a minute.
 - The pole feels what the motor did, so it feels the braking and not the command that was replaced.
-  How it then swings, and when it counts as balanced, is only tested.
-- A run is set up with 11 knocks of the size asked for, or none if that's 0. Each comes just before
-  its tick, moves only the pole, and goes in the trace. How much it changes the spin, and that its
-  direction can't be predicted, is only tested.
+- A run is set up with 11 knocks of the size asked for, or none if that's 0. A knock comes just before
+  its tick, moves only the pole, and goes in the trace.
+- Each takeover adds an intervention, with its start, its cause, its length and the count of commands
+  that were replaced. The score plus those lengths is never more than the length of the run.
+- A command crosses the run's link once before it reaches the rig, and its reply crosses once, though
+  a refusal may come straight back.
 
-**The trace**
-- Each takeover adds an intervention, with its start and the command that caused it. That one then
-  counts the guardian's ticks and the commands that were replaced.
-- A tick under the guardian adds nothing to the score or the effort, and any other tick scores if
-  the pole is balanced. The score plus the lengths of the interventions is never more than the
-  length of the run.
-- A run's clock keeps real time from its first command until it ends, for up to a minute. That the
-  rig is simulated for every 10 ms of it, so that no knock or sample is skipped, is only tested. So
-  is that a shutdown ends every student's run, and at the right time.
+**Replies**
+- STARTED has the number and the options of the run that's waiting, even if the START was a repeat.
+- A READING has the command's own number and its real verdict. It has the time, the interventions, and
+  the position and angle to the nearest 5, as they stand when the command reaches the rig.
+- A PAGE has the saved run's lines in order, and a SHEET has the marks in order. Each has at least one
+  if any are left. So a trace gives the recorded score, and lists every intervention and knock.
 
-**What a student reads**
-- The text of a STARTED has the number and the options of the run that's waiting, even if the START
-  was a repeat.
-- The text of a READING has the command's own number and its real verdict, even if it's stale. It
-  has the time, the count of interventions, and the position and angle to the nearest 5, as they
-  stand when the command reaches the rig. Turning the angle into whole mrad is only tested.
-- The text of a PAGE has the saved run's lines in order, and at least one if any are left. So its
-  summary gives the score that was recorded, and it lists every intervention and knock. What goes
-  into a sample, and that a page fits in 1,200 bytes, is only tested.
-- A command crosses the run's link once before it reaches the rig, and its reply crosses once,
-  though a refusal may come straight back. How often the link drops one, and how long it takes, is
-  only tested.
-
-**Keeping students apart**
-- A request is only carried out for the student who owns its key, and only from the address that
-  the key was given to. Its reply goes only to its sender. It isn't proved that a token is matched
-  to the right student, that no two students share a name, or that keys are new and can't be guessed.
+**Privacy**
+- A request is only carried out for the student who owns its key, and only from the address that the
+  key was given to. Its reply goes only to its sender.
 - Starting, driving or stopping a run changes no other student's run, and what it does to your own
   doesn't depend on theirs.
 - A student's request only looks up their own saved runs and marks. An instructor's can also look up
-  other people's attempts and marks, but never their practice runs. Only an instructor sets or
-  closes a task. Reading the roles from the roster is only tested.
-- It's only tested that the whole server, across saves and restarts, answers each student as if they
-  were alone. Others can still slow a reply or cause a `not_saved`, since everyone shares the server
-  and its disk.
+  other people's attempts and marks, but never their practice runs. Only an instructor sets or closes
+  a task.
 
 **Saved runs**
-
-Here and under the next heading, *saved* means that Stet's store has accepted it. It's only tested
-that it's then on disk, and survives restarts, crashes and a bad disk. It's also only tested that
-each run gets a new number, without which the run and its score would be dropped as a repeat.
-- A finished run is saved unchanged, under its own student and number.
 - Until a run is saved, no START replaces it, and no request is answered with ENDED for it.
-- For a student who hasn't set up a run since the server started, STOP and DRIVE never get
-  `no_run` for their newest saved run, and an ENDED has the ending that was saved.
-- A saved run never changes, and an attempt is never removed. A practice run only goes to make room
-  for a later run of the same student. That the newest 200 are kept is only tested.
+- A finished run is saved unchanged, under its own student and number, provided that the number is
+  new. It then never changes. An attempt is never removed, and a practice run only goes to make room
+  for a later run of the same student.
+- For a student who hasn't set up a run since the server started, STOP and DRIVE never get `no_run`
+  for their newest saved run, and an ENDED has the ending that was saved.
 
 **Tasks and marks**
-- A saved task's terms never change, and it never reopens or goes. That CLOSE closes it, and that
-  the text of TERMS gives its saved terms and state, is only tested.
-- A START on a task only sets up a run if the task was open and the student had an attempt left, and
-  the run is on the task's terms. That requests which arrive together can't win an extra attempt is
-  only tested, but the limit and the terms are checked again on every save.
-- An attempt's first command only reaches the rig if the task was found open after the command's
-  delay. That no CLOSE slips in just after that check is only tested.
-- A run on a task gives no READING until a new command has begun its attempt. Until then, number 0
-  is refused and changes nothing. That the trace of a run which never began shows nothing of the
-  pole, and that `closed` comes ahead of `not_begun`, is only tested.
-- A run is saved as an attempt exactly if it was set up as one, had a new command, and wasn't ended
-  by a shutdown. Its balance time is then added to its student's scores for that task, and those
-  change in no other way.
-- A mark is the best of those scores, with the earliest run on a tie, so it never falls. The text of
-  a SHEET has the marks in order, and at least one if any are left. Who is on the sheet and in what
-  order, and that a page fits in 1,200 bytes, is only tested.
-- A sheet is only read from the archive once every attempt that its students had ended at that task
-  is saved, including one whose time ran out in silence. That nothing else holds it up is only
-  tested.
+- A saved task's terms never change, and it never reopens or goes.
+- A START on a task only sets up a run if the task was found open and the student was found to have
+  an attempt left, and the run is on the task's terms.
+- A run on a task gives no READING until a new command has begun its attempt. That command only
+  reaches the rig if the task was found open after its delay. Until then, number 0 is refused and
+  changes nothing.
+- A run is saved as an attempt exactly if it was set up as one, had a new command, and wasn't ended by
+  a shutdown. Its balance time is then added to its student's scores, which change in no other way.
+- A mark is the best of those scores for the task, with the earliest run on a tie, so it never falls.
+- A sheet is only read once every attempt that its students had ended at that task is saved, including
+  one whose time ran out in silence.
 
-The rest is only tested. That includes the text of the other replies, which way the pole starts
-leaning, and the limits on pace and logins. Tests compare the whole server with a model, across
-restarts. The scripts in test/ run the built server with the example scripts, a class of 300 that
-drives at once, a sheet of 500, a disk that refuses writes, and data folders from two older
-versions. slow/full_marks.py has the example controller make full attempts, and is run by hand.
+### What's only tested
+
+Anything that isn't listed above is only tested. These are the parts that could be taken for proved.
+
+- **The rig.** The rig is simulated for every 10 ms of a run, so no knock or sample is skipped. A knock
+  changes the spin by its size, and its direction and the pole's first lean can't be predicted. The
+  link drops and delays as much as was asked. A shutdown ends every run, at the right time.
+- **Replies.** The angle is turned rightly into whole mrad, a sample holds the right values, and a page
+  fits in 1,200 bytes. A sheet has the right students, in the right order. TERMS and the other replies
+  have the right text.
+- **Privacy.** A token is matched to the right student and role, no two students share a name, and each
+  key is new. The limits on pace and logins hold. Across saves and restarts, the whole server answers
+  each student as if they were alone, though others can slow a reply or cause a `not_saved`. No proof
+  or test shows that keys can't be guessed, but each is 16 random bytes.
+- **Saved runs.** Each run gets a new number, without which it would be dropped as a repeat, along
+  with its score. A student's newest 200 runs are kept.
+- **Tasks and marks.** CLOSE closes its task, and none slips in between the check and an attempt's
+  first command. Requests that arrive together can't win an extra attempt, and the limit and the terms
+  are also checked on every save. A run that never began shows nothing of the pole in its trace, and
+  `closed` comes ahead of `not_begun`. Nothing but an unsaved attempt holds up a sheet.
+
+`stet prove` checks the proofs, and `stet test --scripts` runs these tests:
+- Each .tests file in src/ tests the module beside it.
+- The scenes in src/scenes/ run the whole server on a simulated network, disk and clock, with a file
+  for each topic. Two of the files compare it with a model, across restarts.
+- The scripts in test/ run the built server and the two examples. They include a class of 300 that
+  drives at once, a sheet of 500, a disk that refuses writes, and data folders from two older versions.
+
+slow/full_marks.py has the example controller make full attempts, and is run by hand.
 
 ## The code
 
 - **cart, pole, rig, trace** and **run** are the simulation, which never waits. A run's
-  **conditions** are its link, its knocks and its **launch**, which is the cart's starting position
-  and speed. **grading** has the tasks, attempts and marks.
-- **protocol**, **pages** and **sheet** read and write the text.
+  **conditions** are its link, its knocks and its launch, which is the cart's starting position and
+  speed. **grading** has the tasks, attempts and marks.
+- **protocol** reads and writes the text. **trace_pages** and **sheet_pages** write the two long
+  replies, and **paging** decides how much of one fits in a datagram.
 - **server** receives datagrams and checks the **roster** and **sessions**, and **actions** carries
-  out each request, over a **link** if it's a motor command.
+  out each request, over a **link** if it's a motor command. **promises** defines the terms for the
+  claims that cover every request.
 - **lab** holds each student's latest run, and **pending** holds changes to tasks. **saving** moves
   finished runs and those changes to the **archive**. **privacy** is a proof about the lab, and
   never runs. It covers the methods that it lists, so a new one has to be added there.

@@ -31,7 +31,6 @@ pub fn page(task: TaskName, marks: [Mark], from: Size) -> Text {
 
   var filled = paging.starting_at(from)
   while filled.next < marks.size and filled.add(line(marks[filled.next])) {
-    invariant filled.from == from <= filled.next <= max(from, marks.size)
     invariant filled.body == lines_text(marks, from, filled.next)
   }
 

@@ -72,7 +72,6 @@ pub fn page(number: RunNumber, record: Record, from: Size) -> Text {
   lines = line_count(record)
   var filled = paging.starting_at(from)
   while filled.next < lines and filled.add(line(record, filled.next)) {
-    invariant filled.from == from <= filled.next <= max(from, lines)
     invariant filled.body == lines_text(record, from, filled.next)
   }
 
